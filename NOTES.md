@@ -1,0 +1,14 @@
+# Notes
+
+## Open questions
+- **Which way is up?** The spec turns the north arrow to the deed's basis, but doesn't say how the basis is given. Here it's the true bearing of the deed's north. True north is up on the sheet, the parcel and the arrow both turn by the basis, and the labels keep the deed's own bearings.
+- **Which way does a label's angle count?** Here it's the number in SVG's `rotate`, which counts clockwise. So a label on a vertical line is at 90 degrees, and reads from top to bottom.
+- **What form does a parsed description have?** The spec gives none, so README.md defines one.
+
+## Rules that must always hold
+1. A bearing that's written as quadrant text reads back as the same number of seconds.
+2. A label runs along its line and is never upside down: its angle is above -90 and at most 90 degrees.
+3. Every call gets exactly one label, with that call's bearing and distance.
+4. A misclosure greater than zero is always printed and drawn, however small. No call is adjusted to close it.
+5. The north arrow points to the deed's north, so a call due north runs the same way as the arrow.
+6. The area is that of the figure that's drawn, and says so when it depends on closing a gap.
