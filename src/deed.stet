@@ -1,0 +1,111 @@
+// A parsed description, and the file that holds one.
+import ./bearing { Bearing }
+
+pub type Length = Decimal(6)
+pub type Distance = Length where it > 0
+
+// Foot-based units give areas in acres, and meters give them in hectares.
+pub table Unit | symbol: Str | land_unit: Str | squares_per_land_unit: F64 {
+  feet         | "ft"        | "acres"        | 43_560.0
+  meters       | "m"         | "hectares"     | 10_000.0
+  chains       | "ch"        | "acres"        | 10.0
+  rods         | "rd"        | "acres"        | 160.0
+  links        | "lk"        | "acres"        | 100_000.0
+}
+
+pub data Call { bearing: Bearing, distance: Distance }
+
+// `north` is the true bearing of the direction that the deed calls north.
+pub data Basis { north: Bearing, name: Text? = none }
+
+pub data Deed { title: Text? = none, unit: Unit = :feet, basis: Basis? = none, calls: List<Call> }
+  where calls.size > 0
+
+pub table Problem | message: Str {
+  bad_bearing     | `expected a bearing of at most 90°, such as N 45°30'00" E or N 45-30-00 E`
+  bad_distance    | "expected a distance above 0 with at most 6 decimal places, such as 210.50"
+  bad_unit        | "expected feet, meters, chains, rods or links"
+  unknown_field   | "expected title:, unit:, basis: or a call"
+  repeated_field  | "an earlier line already gave this"
+  too_long        | "the distances add up to more than 9 trillion"
+}
+
+pub type Error = bad_line(number: Int, problem: Problem) | no_calls
+
+pub Error is Shown {
+  fn text(self) -> Text {
+    match self {
+      :bad_line(number, problem) => "line {number}: {problem.message}"
+      :no_calls => "the description has no calls"
+    }
+  }
+}
+
+// This keeps every sum of a deed's distances within a Length.
+const max_perimeter: Length = 9_000_000_000_000
+
+type Draft {
+  title: Text? = none,
+  unit: Unit? = none,
+  basis: Basis? = none,
+  calls: List<Call> = [],
+  perimeter: Length = 0,
+}
+
+pub fn read(source: Str) -> Deed {
+  var draft = Draft {}
+  for index, line in source.trim_prefix("\u{feff}").lines() {
+    draft.add_line(line.trim()) catch problem { fail Error.bad_line(index + 1, problem) }
+  }
+
+  if draft.calls.is_empty() { fail Error.no_calls }
+  Deed { title: draft.title, unit: draft.unit else :feet, basis: draft.basis, calls: draft.calls }
+}
+
+fn Draft.add_line(edit self, line: Str) {
+  if line.is_empty() or line.starts_with("#") { return }
+  (field, some(value)) = line.cut(':') else return @add_call(read_call(line))
+
+  match field.trim() {
+    "title" => set_once(edit @title, "{value.trim()}")
+    "unit" => set_once(edit @unit, Unit.from_name(value.trim()) else fail Problem.bad_unit)
+    "basis" => set_once(edit @basis, read_basis(value))
+    else => fail Problem.unknown_field
+  }
+}
+
+fn Draft.add_call(edit self, call: Call) {
+  if call.distance > max_perimeter - @perimeter { fail Problem.too_long }
+  @perimeter += call.distance
+  @calls.push(call)
+}
+
+fn set_once<T>(edit field: T?, take value: T) {
+  if field is not none { fail Problem.repeated_field }
+  field = value
+}
+
+// The bearing runs through its E or W, and the distance is the rest of the line.
+fn read_call(line: Str) -> Call {
+  side = line.bytes.find_where(byte => byte is 'E' | 'W') else fail Problem.bad_bearing
+  direction = bearing.read(line[..side + 1]) else fail Problem.bad_bearing
+  length = Length.read(line[side + 1..].trim()) else fail Problem.bad_distance
+  Call { bearing: direction, distance: Distance.of(length) else fail Problem.bad_distance }
+}
+
+fn read_basis(value: Str) -> Basis {
+  (direction, name) = value.cut(',')
+  north = bearing.read(direction.trim()) else fail Problem.bad_bearing
+  if name is some(words) and not words.is_blank() { return Basis { north, name: words.trim() } }
+  Basis { north }
+}
+
+pub fn Deed.perimeter(self) -> Length { @calls.sum(call => call.distance) }
+
+pub fn to_float(length: Length) -> F64 { F64(length.units) / 1e6 }
+
+// Keeps every digit that the deed gave, and shows at least two decimal places.
+pub fn Unit.length_text(self, length: Length) -> Text {
+  digits = length.text()
+  "{digits[..max(digits.trim_end_chars("0").size, digits.size - 4)].with_commas()} {@symbol}"
+}

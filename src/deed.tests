@@ -1,0 +1,53 @@
+test "a description is read with its title, unit and basis" {
+  source = """
+    \u{feff}# Book 12, page 40\r
+    title: Lot 4: the mill seat
+    unit: chains
+    basis: N 3-30-00 W, magnetic north, 1887
+
+    N 45°30'00" E 12.5
+    S 0 0 1 W\t7
+    """
+  expect read(source) == Deed {
+    title: "Lot 4: the mill seat",
+    unit: :chains,
+    basis: Basis { north: 1_283_400, name: "magnetic north, 1887" },
+    calls: [Call { bearing: 163_800, distance: 12.5 }, Call { bearing: 648_001, distance: 7 }],
+  }
+}
+
+test "only the calls are needed" {
+  expect read("N 0 0 0 E 1") == Deed { unit: :feet, calls: [Call { bearing: 0, distance: 1 }] }
+  expect read("title: Lot 4\n") fails :no_calls
+}
+
+test "a line that can't be read is refused by its number, and never skipped" {
+  (line, problem) = each(
+    ("N 91 0 0 E 10", Problem.bad_bearing),
+    ("thence along the creek", Problem.bad_bearing),
+    ("basis: magnetic", Problem.bad_bearing),
+    ("N 1 0 0 E", Problem.bad_distance),
+    ("N 1 0 0 E 0", Problem.bad_distance),
+    ("N 1 0 0 E -5", Problem.bad_distance),
+    ("N 1 0 0 E 1,250", Problem.bad_distance),
+    ("N 1 0 0 E 5 rods", Problem.bad_distance),
+    ("N 1 0 0 E 1.0000001", Problem.bad_distance),
+    ("N 1 0 0 E 9000000000000", Problem.too_long),
+    ("unit: varas", Problem.bad_unit),
+    ("units: feet", Problem.unknown_field),
+    ("title: Lot 5", Problem.repeated_field),
+  )
+  expect read("title: Lot 4\nN 0 0 0 E 1\n{line}\n") fails :bad_line(3, found) and found == problem
+}
+
+test "a length shows every digit that was given" {
+  expect Unit.feet.length_text(100) == "100.00 ft"
+  expect Unit.chains.length_text(1234.5) == "1,234.50 ch"
+  expect Unit.meters.length_text(0.000001) == "0.000001 m"
+}
+
+test "damaged input is read or refused, and never panics" (position: u8, inserted: Text) {
+  source = "title: Lot 4\nunit: rods\nbasis: N 3-30-00 W, magnetic\nN 45 30 00 E 12.5\n"
+  at = Int(position) % source.size
+  _ = read("{source[..at]}{inserted}{source[at + 1..]}") catch _ { return }
+}
