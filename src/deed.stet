@@ -4,6 +4,9 @@ import ./bearing { Bearing }
 pub type Length = Decimal(6)
 pub type Distance = Length where it > 0
 
+// A Length is a whole number of millionths.
+pub const steps_per_unit = 1e6
+
 // Foot-based units give areas in acres, and meters give them in hectares.
 pub table Unit | symbol: Str | land_unit: Str | squares_per_land_unit: F64 {
   feet         | "ft"        | "acres"        | 43_560.0
@@ -102,7 +105,7 @@ fn read_basis(value: Str) -> Basis {
 
 pub fn Deed.perimeter(self) -> Length { @calls.sum(call => call.distance) }
 
-pub fn to_float(length: Length) -> F64 { F64(length.units) / 1e6 }
+pub fn to_float(length: Length) -> F64 { F64(length.units) / steps_per_unit }
 
 // Keeps every digit that the deed gave, and shows at least two decimal places.
 pub fn Unit.length_text(self, length: Length) -> Text {

@@ -1,0 +1,54 @@
+import ./deed { Distance }
+
+type Side = Distance where it <= 100_000
+
+fn walk_text(source: Str) -> Traverse { walk(deed.read(source)) }
+
+test "each quadrant leads the right way" {
+  (call, east, north) = each(
+    ("N 30 0 0 E 2", 1.0, 1.7320508),
+    ("S 30 0 0 E 2", 1.0, -1.7320508),
+    ("S 30 0 0 W 2", -1.0, -1.7320508),
+    ("N 30 0 0 W 2", -1.0, 1.7320508),
+  )
+  expect (walk_text(call).corners[1] - vec2(east, north)).length() < 1e-7
+}
+
+test "a rectangle closes, and has its area either way round" (start: Bearing, a: Side, b: Side) {
+  turn = each(bearing.quarter_turn, -bearing.quarter_turn)
+  calls = List.filled_by(4, i => Call {
+    bearing: bearing.turned(start, i * turn),
+    distance: if i % 2 == 0 { a } else { b },
+  })
+
+  walked = walk(Deed { calls })
+  expect walked.misclosure is :zero
+  expect (walked.area - deed.to_float(a) * deed.to_float(b)).abs() < 1e-4
+}
+
+test "a gap leads from the last corner back to the beginning" {
+  walked = walk_text("N 0 0 0 E 100\nN 90 0 0 E 100\nS 0 0 0 E 96\nN 90 0 0 W 97")
+  expect walked.corners[4] == vec2(3.0, 4.0)
+  expect walked.misclosure is :measured(gap)
+    and gap.length == 5.0
+    and bearing.text(gap.bearing) == `S 36°52'12" W`
+  expect walked.area == 9606.0
+}
+
+test "a single call misses by itself, reversed" (call: Call) {
+  expect walk(Deed { calls: [call] }).misclosure is :measured(gap)
+    and gap.bearing == bearing.turned(call.bearing, bearing.half_turn)
+}
+
+test "a gap of a millionth is measured" {
+  expect walk_text("N 10 0 0 E 100.000001\nS 10 0 0 W 100").misclosure is :measured(gap)
+    and (gap.length - 1e-6).abs() < 1e-12
+    and bearing.text(gap.bearing) == `S 10°00'00" W`
+}
+
+test "a gap that floats can't see is still not zero" {
+  // These are the fourth differences of a circle, which miss by about 5e-22.
+  walked = walk_text("N 0 0 0 E 6\nS 0 0 1 E 4\nS 0 0 1 W 4\nN 0 0 2 E 1\nN 0 0 2 W 1")
+  expect walked.corners[5].length() < 1e-14
+  expect walked.misclosure is :faint
+}
