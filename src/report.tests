@@ -1,0 +1,44 @@
+fn finding(heading: Str, source: Str) -> Text {
+  description = deed.read(source)
+  all = findings(description, traverse.walk(description))
+  (all.first_where(found => found.heading == heading) else panic("no such heading")).text
+}
+
+test "an acre or a hectare is measured in each unit" {
+  (unit, width, depth, expected) = each(
+    ("feet", 66, 660, "43,560.00 sq ft (1.0000 acres)"),
+    ("chains", 1, 10, "10.00 sq ch (1.0000 acres)"),
+    ("rods", 4, 40, "160.00 sq rd (1.0000 acres)"),
+    ("links", 100, 1000, "100,000.00 sq lk (1.0000 acres)"),
+    ("meters", 100, 100, "10,000.00 sq m (1.0000 hectares)"),
+  )
+  calls = "N 30 0 0 E {depth}\nS 60 0 0 E {width}\nS 30 0 0 W {depth}\nN 60 0 0 W {width}"
+  expect finding("Area", "unit: {unit}\n{calls}") == expected
+  expect finding("Misclosure", calls) == "none; the calls close exactly"
+}
+
+test "a gap too small for two decimal places is still printed" {
+  triangle = "N 0 0 0 E 300\nN 90 0 0 E 400\nS 53 07 48 W 500"
+  expect finding("Misclosure", triangle).starts_with("0.00089 ft (1 in 1,34")
+  expect finding("Area", triangle).ends_with(", if a straight line closes the gap")
+}
+
+test "a gap too small to measure is still printed" {
+  expect finding("Misclosure", "N 0 0 0 E 2\nS 0 0 1 E 1\nS 0 0 1 W 1")
+    == "above zero, but less than 1 in 1,000,000,000"
+}
+
+test "no gap is printed as zero" (digits: u16) {
+  length = (F64(digits) + 1.0) * (10.0).powi(each(-16..=8))
+  shown = gap_text(length, :feet).trim_suffix(" ft").replace(",", "").to_float()
+  expect shown is some(number) and (number - length).abs() <= length * 0.05
+}
+
+test "the basis is reported as it was given" {
+  (line, expected) = each(
+    ("", "none stated"),
+    ("basis: N 3 30 0 W", `the deed's north is N 03°30'00" W true`),
+    ("basis: N 0 0 9 E, grid", `grid; the deed's north is N 00°00'09" E true`),
+  )
+  expect finding("Basis of bearings", "{line}\nN 0 0 0 E 1") == expected
+}
