@@ -1,23 +1,25 @@
-// plat DEED
+// plat DEED SVG
 //
-// Reads a parsed description, and prints its misclosure and its area.
+// Reads a parsed description, saves its plat, and prints its misclosure and its area.
 import cli
 import io
 import printf
 import system
 import ./deed
+import ./plat
 import ./report { Finding }
 import ./traverse
 
-// Reports a deed's misclosure and area.
+// Draws a deed's plat, and reports its misclosure and area.
 data Options {
   deed: cli.FileOrDash,  // the parsed description, or - for standard input
+  svg: cli.File,         // where to save the plat
 }
 
-Options is cli.Cli { deed as "DEED" }
+Options is cli.Cli { deed as "DEED", svg as "SVG" }
 
 // The ways that a run can fail. Each one holds the message for the user.
-type Failure = bad_deed(Text) | read_failed(Text) | write_failed(Text)
+type Failure = bad_deed(Text) | same_file | read_failed(Text) | write_failed(Text)
 
 fn run(options: Options) {
   input = io.reader_or_stdin(options.deed.path()).read_all() catch e {
@@ -27,7 +29,23 @@ fn run(options: Options) {
   source = input.utf8() else fail Failure.bad_deed("the description isn't UTF-8 text")
   description = deed.read(source) catch e { fail Failure.bad_deed("{e}") }
 
-  print_findings(report.findings(description, traverse.walk(description)))
+  walked = traverse.walk(description)
+  findings = report.findings(description, walked)
+  save(options, plat.draw(description, walked, findings))
+  print_findings(findings)
+}
+
+fn save(options: Options, page: Str) {
+  target = options.svg.path()
+  {
+    if options.deed.path() is some(source) and io.is_same_file(source, target) {
+      fail Failure.same_file
+    }
+
+    io.save_or_print(target, add => add(page))
+  } catch io.Error(e) {
+    fail Failure.write_failed("the plat wasn't saved: {e}")
+  }
 }
 
 fn print_findings(findings: [Finding]) {
@@ -46,6 +64,7 @@ fn main() -> u8 {
   run(options) catch failure {
     return match failure {
       :bad_deed(message) => report_error(1, message)
+      :same_file => report_error(2, "the plat would overwrite the description")
       :read_failed(message) => report_error(2, message)
       :write_failed(message) => report_error(3, message)
     }

@@ -1,5 +1,5 @@
 // These tests run the real main on a simulated machine.
-import server/scenarios { CommandResult, run_command, write_file }
+import server/scenarios { CommandResult, read_file, run_command, write_file }
 
 const lot = "N 0 0 0 E 100\nN 90 0 0 E 100\nS 0 0 0 E 96\nN 90 0 0 W 97\n"
 
@@ -15,31 +15,48 @@ fn with_tool(scene: fn()) {
   scenarios.run(main, autostart: false, files: [("lot", lot)], scene)
 }
 
-test "a deed is reported from a file or from standard input" with scenarios {
+test "a deed is drawn and reported from a file or from standard input" with scenarios {
   with_tool(() => {
-    expect run_command("lot") == CommandResult { stdout: lot_report }
-    expect run_command("-", input: lot) == CommandResult { stdout: lot_report }
+    expect run_command("lot out.svg") == CommandResult { stdout: lot_report }
+    expect run_command("- out.svg", input: lot) == CommandResult { stdout: lot_report }
+    expect read_file("out.svg") is some(page) and page.starts_with("<svg ")
   })
 }
 
 test "a bad description exits with 1, and a missing one with 2" with scenarios {
   with_tool(() => {
-    expect run_command("-", input: "{lot}unit: yards") == CommandResult {
+    expect run_command("- out.svg", input: "{lot}unit: yards") == CommandResult {
       exit_code: 1,
       stderr: "plat: line 5: expected feet, meters, chains, rods or links\n",
     }
 
     write_file("latin1", [u8(0xb0)])
-    expect run_command("latin1")
+    expect run_command("latin1 out.svg")
       == CommandResult { exit_code: 1, stderr: "plat: the description isn't UTF-8 text\n" }
-    expect run_command("x")
+    expect run_command("x out.svg")
       == CommandResult { exit_code: 2, stderr: "plat: \"x\": no such file or folder\n" }
+    expect read_file("out.svg") is none
   })
 }
 
 test "a deed's own words can't control the terminal" with scenarios {
   with_tool(() => {
-    result = run_command("-", input: "basis: N 1 0 0 E, \u{1b}[8m\n{lot}")
+    result = run_command("- out.svg", input: "basis: N 1 0 0 E, \u{1b}[8m\n{lot}")
     expect result.exit_code == 0 and not result.stdout.contains("\u{1b}")
+  })
+}
+
+test "the description is never overwritten" with scenarios {
+  with_tool(() => {
+    expect run_command("lot ./lot")
+      == CommandResult { exit_code: 2, stderr: "plat: the plat would overwrite the description\n" }
+    expect read_file("lot") == lot
+  })
+}
+
+test "a plat that can't be saved exits with 3" with scenarios {
+  with_tool(() => {
+    result = run_command("lot missing/out.svg")
+    expect result.exit_code == 3 and result.stderr.starts_with("plat: the plat wasn't saved: ")
   })
 }

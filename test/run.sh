@@ -19,10 +19,11 @@ expect_text() {
 }
 
 printf 'N 0 0 0 E 30\nN 90 0 0 E 40\n' > open.deed
-expect_exit 0 "$PROGRAM" open.deed
+expect_exit 0 "$PROGRAM" open.deed open.svg
 expect_text out 'Misclosure: 50.00 ft'
+expect_text open.svg "class='gap'"
 
-expect_exit 2 "$PROGRAM" missing
+expect_exit 2 "$PROGRAM" missing open.svg
 expect_text err 'no such file or folder'
 
 expect_exit 0 "$PROGRAM" --help

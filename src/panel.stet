@@ -1,0 +1,42 @@
+// The column beside the map, which is filled from the top down.
+import markup
+import unicode
+import vectors { vec2 }
+import unicode/wrapping
+import ./report { Finding }
+import ./sheet
+import ./svg
+
+const left = sheet.map_side + 20.0
+const width = sheet.panel_width - 54.0
+
+pub data Panel { marks: Html, bottom: F64 }
+
+pub fn draw(title: Str, findings: [Finding]) -> Panel {
+  var panel = Panel { marks: "", bottom: 30.0 }
+  panel.add_paragraph("title", 19.0, title)
+  for finding in findings {
+    panel.add_heading(finding.heading)
+    panel.add_paragraph(if finding.is_warning { "warning" } else { "finding" }, 13.0, finding.text)
+  }
+
+  panel
+}
+
+fn Panel.add_heading(edit self, heading: Str) {
+  @bottom += 14.0
+  @add_paragraph("heading", 10.0, heading.upper_ascii())
+}
+
+fn Panel.add_paragraph(edit self, class: Str, font_size: F64, words: Str) {
+  for line in wrapping.at_spaces(words, width, part => text_width(part) * font_size) {
+    @bottom += font_size * 1.35
+    @marks.add(svg.text(class, vec2(left, @bottom), line))
+  }
+}
+
+// The viewer chooses the font, so this is an estimate, in ems, that errs on the wide side.
+fn text_width(words: Str) -> F64 {
+  capitals = words.bytes.count(byte => byte is 'A'..='Z')
+  F64(unicode.display_width(words)) * 0.54 + F64(capitals) * 0.24
+}

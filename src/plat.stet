@@ -1,0 +1,53 @@
+// Draws the whole sheet.
+import markup
+import vectors { vec2 }
+import ./deed { Deed }
+import ./panel
+import ./report { Finding }
+import ./sheet { View, map_side }
+import ./svg
+import ./traverse { Misclosure, Traverse }
+
+const style: Html = embed "style.html"
+const border = 14.0
+
+pub fn draw(description: Deed, walked: Traverse, findings: [Finding]) -> Text {
+  view = View.fit(walked.corners, description.basis?.north else 0)
+  title = description.title else "Plat sketch"
+  side_panel = panel.draw(title, findings)
+
+  // A long title makes the sheet taller, so that it can't push the findings off the page.
+  width = map_side + sheet.panel_width
+  height = max(map_side, side_panel.bottom + border).ceil()
+  marks = [frame(width, height), parcel(view), gap(view, walked.misclosure), side_panel.marks]
+  page: Html = """
+    <svg xmlns="http://www.w3.org/2000/svg" width="{width}" height="{height}" viewBox="0 0 {width} {height}">
+    <title>{title}</title>
+    {style}{marks}</svg>
+
+    """
+  page.xml()
+}
+
+fn frame(width: F64, height: F64) -> Html {
+  """
+    <rect class="paper" width="{width}" height="{height}"/>
+    <rect class="frame" x="{border}" y="{border}" width="{width - 2.0 * border}" height="{height - 2.0 * border}"/>
+    {svg.line("frame", [vec2(map_side, border), vec2(map_side, height - border)])}
+    """
+}
+
+// The boundary is an open line, which ends wherever the last call does.
+fn parcel(view: View) -> Html {
+  var marks = svg.polygon("parcel", view.corners)
+  marks.add(svg.line("boundary", view.corners))
+  for corner in view.corners[1..] { marks.add(svg.circle("corner", corner, 2.6)) }
+  marks.add(svg.circle("beginning", view.beginning(), 4.5))
+  marks
+}
+
+// Most gaps are too short to see, so a ring marks where the last call ends.
+fn gap(view: View, misclosure: Misclosure) -> Html {
+  if misclosure is :zero { return "" }
+  "{svg.line("gap", [view.end(), view.beginning()])}{svg.circle("gap-ring", view.end(), 10.0)}"
+}

@@ -1,0 +1,77 @@
+// These tests read the finished SVG, since that's what the examiner sees.
+import ./bearing { Bearing }
+import ./deed { Basis, Call, Distance }
+import ./sheet { Spot }
+
+type Side = Distance where it <= 1_000_000
+
+const square = "N 20 0 0 E 50\nS 70 0 0 E 50\nS 20 0 0 W 50\nN 70 0 0 W 50"
+
+fn drawn(description: Deed) -> Text {
+  walked = traverse.walk(description)
+  draw(description, walked, report.findings(description, walked))
+}
+
+// Each element is on a line of its own.
+fn elements(page: Str, class: Str) -> List<Text> {
+  page.lines().filter(line => line.contains(" class='{class}'")).map(line => "{line}")
+}
+
+fn between(source: Str, before: Str, after: Str) -> Text {
+  (source.cut_text(before).1 else panic("no {before}")).cut_text(after).0
+}
+
+fn float(source: Str) -> F64 { source.to_float() else panic("not a number") }
+
+fn spot(pair: Str) -> Spot {
+  (x, y) = pair.cut(',')
+  vec2(float(x), float(y else ""))
+}
+
+fn spots(page: Str, class: Str) -> List<Spot> {
+  [element] = elements(page, class) else panic("expected one {class}")
+  between(element, "points='", "'").words().map(pair => spot(pair))
+}
+
+fn deed_of(first: (Bearing, Side), rest: [(Bearing, Side)], north: Bearing) -> Deed {
+  calls = ([first][..] + rest).map(((way, distance)) => Call { bearing: way, distance })
+  Deed { calls, basis: Basis { north } }
+}
+
+test "a parcel that closes has no gap" {
+  page = drawn(deed.read(square))
+  expect spots(page, "boundary").size == 5
+  expect elements(page, "gap").is_empty() and elements(page, "gap-ring").is_empty()
+  expect elements(page, "warning").is_empty()
+}
+
+test "the smallest gap is drawn and printed" {
+  page = drawn(deed.read("{square}{each(".000001", "\nN 0 0 0 E 2\nS 0 0 1 E 1\nS 0 0 1 W 1")}"))
+  expect elements(page, "gap").size == 1 and elements(page, "gap-ring").size == 1
+  expect not elements(page, "warning").is_empty()
+}
+
+test "a gap joins the two ends of the boundary" (
+  first: (Bearing, Side),
+  rest: List<(Bearing, Side)>,
+  north: Bearing,
+) {
+  description = deed_of(first, rest, north)
+  if traverse.walk(description).misclosure is :zero { return }
+  page = drawn(description)
+  boundary = spots(page, "boundary")
+  expect boundary.size == rest.size + 2
+  expect spots(page, "gap") == [boundary[rest.size + 1], boundary[0]]
+}
+
+test "a title can't add markup" {
+  page = drawn(deed.read("title: <script>&\u{1}\n{square}"))
+  expect page.contains("<title>&lt;script&gt;&amp;\u{fffd}</title>")
+    and not page.contains("<script")
+}
+
+test "a long title doesn't push the findings off the sheet" {
+  page = drawn(deed.read("title: {"Lot 4 ".repeat(300)}\n{square}"))
+  height = float(between(page, `height="`, `"`))
+  expect elements(page, "finding").all(line => float(between(line, " y='", "'")) < height - border)
+}

@@ -1,0 +1,45 @@
+// Where a parcel lies on the sheet. The sheet's x runs right and its y runs down, in pixels, and
+// true north is up.
+import vectors { Vec2, vec2 }
+import extra/space
+import ./bearing { Bearing }
+import ./traverse { Point }
+
+pub type Spot = Vec2<F64>
+
+// The sheet has a square map, with a panel to its right.
+pub const map_side = 850.0
+pub const panel_width = 290.0
+
+// The parcel leaves this much of the map free on each side, for labels.
+const parcel_margin = 110.0
+
+// `north` is the way that the deed's north points, clockwise from the top of the sheet.
+pub data View { north: Bearing, pixels_per_unit: F64, corners: List<Spot> }
+
+// Turns the corners to the basis, and then scales and centers them to fill the map.
+pub fn View.fit(corners: [Point], north: Bearing) -> View {
+  claim result.corners.size == corners.size and result.north == north
+
+  cos_sin = space.direction_from_degrees(bearing.to_degrees(north))
+  to_sheet = space.Mat3.affine_2d(vec2(1.0, -1.0), cos_sin, vec2(0.0, 0.0))
+  turned = corners.map(corner => to_sheet.apply(vectors.Vec3.of(corner, 1.0)))
+
+  bounds = space.Bounds.from_points(turned)
+  pixels_per_unit = (map_side - 2.0 * parcel_margin) / bounds.size().max_abs_component()
+  middle = vec2(map_side, map_side) / 2.0
+  View {
+    north,
+    pixels_per_unit,
+    corners: turned.map(corner => middle + (corner - bounds.center()).xy() * pixels_per_unit),
+  }
+}
+
+// Returns a step of one pixel along one of the deed's bearings.
+pub fn View.heading(self, direction: Bearing) -> Spot {
+  step = traverse.heading(bearing.turned(direction, @north))
+  vec2(step.x, -step.y)
+}
+
+pub fn View.beginning(self) -> Spot { @corners[0] }
+pub fn View.end(self) -> Spot { @corners[@corners.size - 1] }

@@ -1,0 +1,14 @@
+<style>
+svg { font: 13px Helvetica, Arial, "Liberation Sans", sans-serif; fill: #22262b }
+polyline { fill: none; stroke: #22262b; stroke-linejoin: round; stroke-linecap: round }
+.paper { fill: #fffdf7 }
+.frame { fill: none; stroke: #22262b; stroke-width: 1.2 }
+.parcel { fill: #eef1dc }
+.boundary { stroke-width: 2 }
+.corner { fill: #fffdf7; stroke: #22262b; stroke-width: 1.2 }
+.gap { stroke: #c4261d; stroke-width: 2; stroke-dasharray: 6 5 }
+.gap-ring { fill: none; stroke: #c4261d; stroke-width: 1.8 }
+.title { font: bold 19px Georgia, "Liberation Serif", serif }
+.heading { font-size: 10px; font-weight: bold; letter-spacing: 1.2px; fill: #667 }
+.warning { fill: #c4261d }
+</style>
