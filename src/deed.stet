@@ -103,6 +103,8 @@ fn read_basis(value: Str) -> Basis {
   Basis { north }
 }
 
+pub fn Deed.heading(self) -> Text { @title else "Plat sketch" }
+
 pub fn Deed.perimeter(self) -> Length { @calls.sum(call => call.distance) }
 
 pub fn to_float(length: Length) -> F64 { F64(length.units) / steps_per_unit }

@@ -3,8 +3,10 @@ import markup
 import unicode
 import vectors { vec2 }
 import unicode/wrapping
+import ./deed { Deed }
+import ./legend
 import ./report { Finding }
-import ./sheet
+import ./sheet { View }
 import ./svg
 
 const left = sheet.map_side + 20.0
@@ -12,9 +14,18 @@ const width = sheet.panel_width - 54.0
 
 pub data Panel { marks: Html, bottom: F64 }
 
-pub fn draw(title: Str, findings: [Finding]) -> Panel {
+pub fn draw(description: Deed, view: View, findings: [Finding]) -> Panel {
   var panel = Panel { marks: "", bottom: 30.0 }
-  panel.add_paragraph("title", 19.0, title)
+  panel.add_paragraph("title", 19.0, description.heading())
+
+  center = vec2(left + width / 2.0, panel.bottom + 20.0 + legend.compass_radius)
+  panel.marks.add(legend.north_arrow(view, description.basis is not none, center))
+  panel.bottom = center.y + legend.compass_radius - 20.0
+
+  panel.add_heading("Scale")
+  panel.marks.add(legend.scale_bar(view, description.unit, vec2(left, panel.bottom + 16.0), width))
+  panel.bottom += 32.0
+
   for finding in findings {
     panel.add_heading(finding.heading)
     panel.add_paragraph(if finding.is_warning { "warning" } else { "finding" }, 13.0, finding.text)

@@ -13,8 +13,7 @@ const border = 14.0
 
 pub fn draw(description: Deed, walked: Traverse, findings: [Finding]) -> Text {
   view = View.fit(walked.corners, description.basis?.north else 0)
-  title = description.title else "Plat sketch"
-  side_panel = panel.draw(title, findings)
+  side_panel = panel.draw(description, view, findings)
 
   // A long title makes the sheet taller, so that it can't push the findings off the page.
   width = map_side + sheet.panel_width
@@ -22,7 +21,7 @@ pub fn draw(description: Deed, walked: Traverse, findings: [Finding]) -> Text {
   marks = [frame(width, height), parcel(view), gap(view, walked.misclosure), side_panel.marks]
   page: Html = """
     <svg xmlns="http://www.w3.org/2000/svg" width="{width}" height="{height}" viewBox="0 0 {width} {height}">
-    <title>{title}</title>
+    <title>{description.heading()}</title>
     {style}{marks}</svg>
 
     """

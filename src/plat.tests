@@ -75,3 +75,33 @@ test "a long title doesn't push the findings off the sheet" {
   height = float(between(page, `height="`, `"`))
   expect elements(page, "finding").all(line => float(between(line, " y='", "'")) < height - border)
 }
+
+fn way(from: Spot, to: Spot) -> Spot { (to - from).normalize() else panic("they're the same spot") }
+
+test "the north arrow and a call due north both point along the basis" (north: Bearing) {
+  page = drawn(deed_of((0, 10), [], north))
+  radians = (F64(north) / 3600.0).to_radians()
+  expected = vec2(radians.sin(), -radians.cos())
+  for class in ["north-arrow", "boundary"] {
+    ends = spots(page, class)
+    expect (way(ends[0], ends[1]) - expected).length() < 0.001
+  }
+
+  true_north = spots(page, "true-north")
+  expect way(true_north[0], true_north[1]) == vec2(0.0, -1.0)
+}
+
+test "without a basis the arrow points up, and true north isn't shown" {
+  page = drawn(deed.read(square))
+  arrow = spots(page, "north-arrow")
+  expect way(arrow[0], arrow[1]) == vec2(0.0, -1.0)
+  expect elements(page, "true-north").is_empty()
+}
+
+test "the scale bar measures a call" (call: (Bearing, Side)) {
+  page = drawn(deed_of(call, [], 0))
+  (bar, line) = (spots(page, "scale-bar"), spots(page, "boundary"))
+  stated = float(between(elements(page, "scale")[0], ">", " ft").replace(",", ""))
+  measured = stated * (line[1] - line[0]).length() / (bar[2] - bar[1]).length()
+  expect (measured / deed.to_float(call.1) - 1.0).abs() < 0.001
+}
