@@ -2,6 +2,7 @@
 import markup
 import vectors { vec2 }
 import ./deed { Deed }
+import ./layout
 import ./panel
 import ./report { Finding }
 import ./sheet { View, map_side }
@@ -18,7 +19,13 @@ pub fn draw(description: Deed, walked: Traverse, findings: [Finding]) -> Text {
   // A long title makes the sheet taller, so that it can't push the findings off the page.
   width = map_side + sheet.panel_width
   height = max(map_side, side_panel.bottom + border).ceil()
-  marks = [frame(width, height), parcel(view), gap(view, walked.misclosure), side_panel.marks]
+  marks = [
+    frame(width, height),
+    parcel(view),
+    gap(view, walked.misclosure),
+    labels(description, view),
+    side_panel.marks,
+  ]
   page: Html = """
     <svg xmlns="http://www.w3.org/2000/svg" width="{width}" height="{height}" viewBox="0 0 {width} {height}">
     <title>{description.heading()}</title>
@@ -49,4 +56,8 @@ fn parcel(view: View) -> Html {
 fn gap(view: View, misclosure: Misclosure) -> Html {
   if misclosure is :zero { return "" }
   "{svg.line("gap", [view.end(), view.beginning()])}{svg.circle("gap-ring", view.end(), 10.0)}"
+}
+
+fn labels(description: Deed, view: View) -> Html {
+  Html.join(layout.place_labels(description.calls, view).map(label => label.draw(description.unit)))
 }

@@ -105,3 +105,48 @@ test "the scale bar measures a call" (call: (Bearing, Side)) {
   measured = stated * (line[1] - line[0]).length() / (bar[2] - bar[1]).length()
   expect (measured / deed.to_float(call.1) - 1.0).abs() < 0.001
 }
+
+fn label_center(element: Str) -> Spot { spot(between(element, "translate(", ")")) }
+fn label_degrees(element: Str) -> F64 { float(between(element, "rotate(", ")")) }
+
+fn expect_one_label_for_each_call(description: Deed) {
+  page = drawn(description)
+  boundary = spots(page, "boundary")
+  written = elements(page, "label")
+  expect written.size == description.calls.size
+  for i, call in description.calls {
+    words = written[i].replace("&#39;", "'").replace("&quot;", `"`)
+    expect words.contains(">{bearing.text(call.bearing)}")
+    expect words.contains("{description.unit.length_text(call.distance)}<")
+
+    degrees = label_degrees(written[i])
+    expect -90.0 < degrees <= 90.0
+    along = vec2(degrees.to_radians().cos(), degrees.to_radians().sin())
+    expect along.cross(boundary[i + 1] - boundary[i]).abs() < 0.02
+  }
+}
+
+test "each call has one upright label along its line" (
+  first: (Bearing, Side),
+  rest: List<(Bearing, Side)>,
+  north: Bearing,
+) {
+  expect_one_label_for_each_call(deed_of(first, rest, north))
+}
+
+test "a label stays upright where the basis turns its line to vertical" {
+  north = each(12_600 - 1, 12_600, 12_600 + 1)
+  expect_one_label_for_each_call(
+    deed.read("basis: {bearing.text(north)}\nN 3 30 0 W 9\nS 3 30 0 E 8")
+  )
+}
+
+test "labels go outside a parcel, whichever way it's walked" {
+  page = drawn(deed.read(each(square, square.lines().reversed().join("\n"))))
+  boundary = spots(page, "boundary")
+  for i, element in elements(page, "label") {
+    middle = boundary[i].mix(boundary[i + 1], 0.5)
+    expect (label_center(element) - middle).length() < 20.0
+    expect way(middle, label_center(element)).dot(way(vec2(425.0, 425.0), middle)) > 0.99
+  }
+}
