@@ -12,3 +12,7 @@
 4. A misclosure greater than zero is always printed and drawn, however small. No call is adjusted to close it.
 5. The north arrow points to the deed's north, so a call due north runs the same way as the arrow.
 6. The area is that of the figure that's drawn, and says so when it depends on closing a gap.
+
+## Other rules
+- Due east and west are written as N 90°00'00" E and W, and due north and south as N and S 00°00'00" E, however the deed spelled them.
+- A label sits beside its line, outside the parcel if there's room. One that doesn't fit stays parallel to its line, moves away on a leader, and shrinks if it must. One that finds no room at all overlaps others, and is never dropped.

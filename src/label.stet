@@ -1,5 +1,6 @@
 // A call's label: what it says, how it's turned, and how it's drawn.
 import markup
+import vectors { Vec2, vec2 }
 import ./bearing { Bearing, half_turn, quarter_turn }
 import ./deed { Call, Unit }
 import ./sheet { Spot }
@@ -28,10 +29,40 @@ spec fn reads_toward(angle: Angle, seconds: Int) -> Bool {
   -3600 < (angle.units + 900_000) * 3600 - seconds * 10_000 < 3600
 }
 
-pub data Label { call: Call, angle: Angle, center: Spot }
+// A stacked label has its bearing above its distance, which suits a shorter line.
+pub data Style { font_size: F64, is_stacked: Bool }
+
+// A label that stands away from its line has a leader back to it.
+pub data Position { center: Spot, style: Style, leader: (Spot, Spot)? = none }
+
+pub data Label { call: Call, angle: Angle, position: Position }
+
+// Returns the width and height of a call's label. The viewer chooses the font, so these are
+// estimates that err on the large side.
+pub fn Style.extent(self, call: Call, unit: Unit) -> Vec2<F64> {
+  bearing_ems = 7.2
+  distance_ems = 0.54 * F64(unit.length_text(call.distance).size)
+  if @is_stacked {
+    return vec2(max(bearing_ems, distance_ems), 2.2) * @font_size
+  }
+
+  vec2(bearing_ems + 0.5 + distance_ems, 1.1) * @font_size
+}
 
 pub fn Label.draw(self, unit: Unit) -> Html {
-  words = "{bearing.text(@call.bearing)}\u{2002}{unit.length_text(@call.distance)}"
-  turn = "translate({svg.pair(@center)}) rotate({@angle})"
-  "<text class='label' transform='{turn}' y='0.35em'>{words}</text>\n"
+  (direction, distance) = (bearing.text(@call.bearing), unit.length_text(@call.distance))
+  words: Html = if @position.style.is_stacked {
+    "<tspan x='0' y='-0.2em'>{direction}</tspan><tspan x='0' y='0.9em'>{distance}</tspan>"
+  } else {
+    "<tspan y='0.35em'>{direction}\u{2002}{distance}</tspan>"
+  }
+
+  leader: Html = if @position.leader is some((from, to)) {
+    svg.line("leader", [from, to])
+  } else {
+    ""
+  }
+
+  turn = "translate({svg.pair(@position.center)}) rotate({@angle})"
+  "{leader}<text class='label' transform='{turn}' font-size='{@position.style.font_size}'>{words}</text>\n"
 }

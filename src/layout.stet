@@ -1,32 +1,160 @@
-// Chooses where each label goes.
+// Chooses where each label goes. A label's place and size may give way to its neighbors, but its
+// angle never does, and it's never left out.
 import ./bearing { quarter_turn }
-import ./deed { Call }
-import ./label { Label }
-import ./sheet { View }
+import ./deed { Call, Deed, Unit }
+import ./label { Label, Position, Style }
+import ./occupancy { Block, Occupancy }
+import ./sheet { Spot, View }
 import ./traverse
 
-pub fn place_labels(calls: [Call], view: View) -> List<Label> {
-  require view.corners.size == calls.size + 1
+// The smallest sizes can only be read by zooming in, which is still better than overlapping.
+const font_sizes = [13.0, 11.0, 9.0, 8.0, 7.0, 6.0, 5.0, 4.0, 3.0]
 
-  // Each call has exactly one label, which is upright and runs along its line.
-  claim result.size == calls.size
-  claim every i, placed in result {
-    placed.call == calls[i]
-      and placed.angle == label.upright_angle(bearing.turned(calls[i].bearing, view.north))
+// How often to start over before shrinking the font, if no more than `few` labels found no room.
+const retries = 6
+const few = 12
+
+// The space between a line and a label that's beside it.
+const clearance = 5.0
+
+// Where a label with a leader may go, nearest first: how far outside its line and how far along it,
+// in ems. A negative distance is inside.
+const leader_offsets: List<(F64, F64)> = offsets_by_distance()
+
+fn offsets_by_distance() -> List<(F64, F64)> {
+  var offsets = List<(F64, F64)>()
+  for away in [1.5, 3.0, 4.5, 6.0, 8.0, 10.0, 13.0, 16.0] {
+    for along in [0.0, 2.0, -2.0, 4.0, -4.0, 6.5, -6.5, 10.0, -10.0] {
+      offsets.extend([(away, along), (-away, along)])
+    }
   }
 
-  // The sheet's y runs down, so an area above zero means a clockwise walk, whose outside is on its
-  // left.
-  outward = if traverse.signed_area(view.corners) > 0.0 { -quarter_turn } else { quarter_turn }
+  offsets.sorted_by(((away, along)) => away.hypot(along))
+}
+
+pub fn place_labels(description: Deed, view: View) -> List<Label> {
+  // Each call has exactly one label, which is upright and runs along its line.
+  claim result.size == description.calls.size
+  claim every i, placed in result {
+    placed.call == description.calls[i]
+      and placed.angle == label.upright_angle(bearing.turned(placed.call.bearing, view.north))
+  }
+
+  positions = arrange(lines_of(description.calls, view), description.unit, inked_by_parcel(view))
   var labels = List<Label>()
-  for i, call in calls {
-    middle = view.corners[i].mix(view.corners[i + 1], 0.5)
-    labels.push(Label {
-      call,
-      angle: label.upright_angle(bearing.turned(call.bearing, view.north)),
-      center: middle + view.heading(bearing.turned(call.bearing, outward)) * 13.0,
-    })
+  for i, call in description.calls {
+    angle = label.upright_angle(bearing.turned(call.bearing, view.north))
+    labels.push(Label { call, angle, position: positions[i] })
   }
 
   labels
+}
+
+// A call as it lies on the sheet. `along` and `outward` have a length of 1.
+type Line { call: Call, middle: Spot, length: F64, along: Spot, outward: Spot }
+
+fn lines_of(calls: [Call], view: View) -> List<Line> {
+  // The sheet's y runs down, so an area above zero means a clockwise walk, whose outside is on its
+  // left.
+  turn = if traverse.signed_area(view.corners) > 0.0 { -quarter_turn } else { quarter_turn }
+  List.filled_by(calls.size, i => Line {
+    call: calls[i],
+    middle: view.corners[i].mix(view.corners[i + 1], 0.5),
+    length: (view.corners[i + 1] - view.corners[i]).length(),
+    along: view.heading(calls[i].bearing),
+    outward: view.heading(bearing.turned(calls[i].bearing, turn)),
+  })
+}
+
+fn inked_by_parcel(view: View) -> Occupancy {
+  var inked = Occupancy.new()
+  for i in 1..view.corners.size { inked.add_line(view.corners[i - 1], view.corners[i]) }
+  inked.add_line(view.end(), view.beginning())
+  inked
+}
+
+// Uses the largest font that leaves the fewest labels without room. Those go beside their lines
+// anyway.
+fn arrange(lines: [Line], unit: Unit, inked: Occupancy) -> List<Position> {
+  var found = List<Position?>(), most_placed = -1
+  for font_size in font_sizes {
+    attempt = find_positions(lines, unit, font_size, copy inked)
+    placed = attempt.count(position => position is not none)
+    if placed > most_placed { (found, most_placed) = (attempt, placed) }
+    if placed == lines.size { break }
+  }
+
+  style = Style { font_size: font_sizes[font_sizes.size - 1], is_stacked: false }
+  List.filled_by(lines.size, i => {
+    found[i] else Position { center: lines[i].block(style, unit, 1.0).center, style }
+  })
+}
+
+// Labels that fit beside their lines go first, so that a leader can't take one's place.
+fn find_positions(
+  lines: [Line],
+  unit: Unit,
+  min_font_size: F64,
+  take inked: Occupancy,
+) -> List<Position?> {
+  var positions = List<Position?>()
+  for line in lines {
+    positions.push(line.place_beside(unit, min_font_size, edit inked))
+  }
+
+  // A label can wall in a neighbor's line, so those that found no room go first the next time.
+  var waiting = List.filled_by(lines.size, i => i).filter(i => positions[i] is none)
+  for _ in 0..=retries {
+    var with_leaders = copy inked
+    for i in waiting {
+      positions[i] = lines[i].place_with_leader(unit, min_font_size, edit with_leaders)
+    }
+
+    if not 0 < waiting.count(i => positions[i] is none) <= few { break }
+    waiting.sort_by(i => positions[i] is not none)
+  }
+
+  positions
+}
+
+// Returns the space that a label takes beside the line. `side` is 1 outside and -1 inside.
+fn Line.block(self, style: Style, unit: Unit, side: F64) -> Block {
+  extent = style.extent(@call, unit)
+  center = @middle + @outward * (side * (clearance + extent.y / 2.0))
+  Block { center, along: @along, width: extent.x, height: extent.y }
+}
+
+fn Line.place_beside(self, unit: Unit, min_font_size: F64, edit inked: Occupancy) -> Position? {
+  for font_size in font_sizes.filter(size => size >= min_font_size) {
+    for (side, is_stacked) in [(1.0, false), (1.0, true), (-1.0, false), (-1.0, true)] {
+      style = Style { font_size, is_stacked }
+      block = @block(style, unit, side)
+      if block.width <= @length and inked.has_room_for(block) {
+        inked.add(block)
+        return Position { center: block.center, style }
+      }
+    }
+  }
+
+  none
+}
+
+fn Line.place_with_leader(self, unit: Unit, font_size: F64, edit inked: Occupancy) -> Position? {
+  style = Style { font_size, is_stacked: true }
+  on_line = Block { ..@block(style, unit, 1.0), center: @middle }
+  for (away, along) in leader_offsets {
+    across = away * font_size + (on_line.height / 2.0).copysign(away)
+    block = Block { ..on_line, center: @middle + @outward * across + @along * (along * font_size) }
+    tip = block.nearest_to(@middle)
+
+    // The leader's first few pixels are bound to touch its own line.
+    start = @middle + (tip - @middle).normalize_or_zero() * clearance
+    if inked.has_room_for_line(start, tip) and inked.has_room_for(block) {
+      inked.add_line(start, tip)
+      inked.add(block)
+      return Position { center: block.center, style, leader: (@middle, tip) }
+    }
+  }
+
+  none
 }

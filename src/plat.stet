@@ -59,5 +59,5 @@ fn gap(view: View, misclosure: Misclosure) -> Html {
 }
 
 fn labels(description: Deed, view: View) -> Html {
-  Html.join(layout.place_labels(description.calls, view).map(label => label.draw(description.unit)))
+  Html.join(layout.place_labels(description, view).map(label => label.draw(description.unit)))
 }

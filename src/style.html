@@ -9,7 +9,7 @@ polyline { fill: none; stroke: #22262b; stroke-linejoin: round; stroke-linecap: 
 .gap { stroke: #c4261d; stroke-width: 2; stroke-dasharray: 6 5 }
 .gap-ring { fill: none; stroke: #c4261d; stroke-width: 1.8 }
 .label { text-anchor: middle }
-.thin, .true-north { fill: none; stroke: #667; stroke-width: 0.8 }
+.thin, .leader, .true-north { fill: none; stroke: #667; stroke-width: 0.8 }
 .north-arrow, .north-arrow-light { stroke: #22262b; stroke-linejoin: round }
 .north-arrow-light { fill: #fffdf7 }
 .north-letter { font: bold 17px Georgia, "Liberation Serif", serif; text-anchor: middle; stroke: #fffdf7; stroke-width: 4; paint-order: stroke }
