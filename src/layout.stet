@@ -1,5 +1,6 @@
 // Chooses where each label goes. A label's place and size may give way to its neighbors, but its
 // angle never does, and it's never left out.
+import vectors { vec2 }
 import ./bearing { quarter_turn }
 import ./deed { Call, Deed, Unit }
 import ./label { Label, Position, Style }
@@ -32,7 +33,19 @@ fn offsets_by_distance() -> List<(F64, F64)> {
   offsets.sorted_by(((away, along)) => away.hypot(along))
 }
 
-pub fn place_labels(description: Deed, view: View) -> List<Label> {
+// Finds room for the letters P.O.B. near the point of beginning, away from the parcel if it can.
+pub fn place_beginning_tag(view: View) -> Block {
+  candidates = List
+    .filled_by(12, hour => {
+      toward = traverse.heading(hour * bearing.full_turn / 12)
+      Block.level(view.beginning() + toward.times(vec2(38.0, 24.0)), 44.0, 14.0)
+    })
+    .sorted_by(block => -(block.center - sheet.map_center).length())
+  inked = inked_by_parcel(view)
+  candidates.first_where(block => inked.has_room_for(block)) else candidates[0]
+}
+
+pub fn place_labels(description: Deed, view: View, beginning_tag: Block) -> List<Label> {
   // Each call has exactly one label, which is upright and runs along its line.
   claim result.size == description.calls.size
   claim every i, placed in result {
@@ -40,7 +53,9 @@ pub fn place_labels(description: Deed, view: View) -> List<Label> {
       and placed.angle == label.upright_angle(bearing.turned(placed.call.bearing, view.north))
   }
 
-  positions = arrange(lines_of(description.calls, view), description.unit, inked_by_parcel(view))
+  var inked = inked_by_parcel(view)
+  inked.add(beginning_tag)
+  positions = arrange(lines_of(description.calls, view), description.unit, inked)
   var labels = List<Label>()
   for i, call in description.calls {
     angle = label.upright_angle(bearing.turned(call.bearing, view.north))

@@ -1,5 +1,6 @@
 fn labels_of(description: Deed) -> List<Label> {
-  place_labels(description, View.fit(traverse.walk(description).corners, 0))
+  view = View.fit(traverse.walk(description).corners, 0)
+  place_labels(description, view, place_beginning_tag(view))
 }
 
 fn regular_polygon(sides: Int) -> Deed {

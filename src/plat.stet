@@ -5,7 +5,7 @@ import ./deed { Deed }
 import ./layout
 import ./panel
 import ./report { Finding }
-import ./sheet { View, map_side }
+import ./sheet { Spot, View, map_side }
 import ./svg
 import ./traverse { Misclosure, Traverse }
 
@@ -47,9 +47,22 @@ fn frame(width: F64, height: F64) -> Html {
 fn parcel(view: View) -> Html {
   var marks = svg.polygon("parcel", view.corners)
   marks.add(svg.line("boundary", view.corners))
+  for i in 1..view.corners.size {
+    marks.add(direction_mark(view.corners[i - 1], view.corners[i]))
+  }
+
   for corner in view.corners[1..] { marks.add(svg.circle("corner", corner, 2.6)) }
   marks.add(svg.circle("beginning", view.beginning(), 4.5))
   marks
+}
+
+// A label may read against its call's direction, so a line that has room gets an arrowhead.
+fn direction_mark(from: Spot, to: Spot) -> Html {
+  if (to - from).length() < 50.0 { return "" }
+  ahead = (to - from).normalize_or_zero()
+  aside = vec2(-ahead.y, ahead.x) * 3.5
+  base = from.mix(to, 0.5) - ahead * 5.0
+  svg.polygon("direction", [base + aside, base + ahead * 10.0, base - aside])
 }
 
 // Most gaps are too short to see, so a ring marks where the last call ends.
@@ -59,5 +72,11 @@ fn gap(view: View, misclosure: Misclosure) -> Html {
 }
 
 fn labels(description: Deed, view: View) -> Html {
-  Html.join(layout.place_labels(description, view).map(label => label.draw(description.unit)))
+  tag = layout.place_beginning_tag(view)
+  var marks = svg.text("beginning-tag", tag.center + vec2(0.0, 4.5), "P.O.B.")
+  for label in layout.place_labels(description, view, tag) {
+    marks.add(label.draw(description.unit))
+  }
+
+  marks
 }

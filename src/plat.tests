@@ -1,7 +1,6 @@
 // These tests read the finished SVG, since that's what the examiner sees.
 import ./bearing { Bearing }
 import ./deed { Basis, Call, Distance }
-import ./sheet { Spot }
 
 type Side = Distance where it <= 1_000_000
 
@@ -149,4 +148,16 @@ test "labels go outside a parcel, whichever way it's walked" {
     expect (label_center(element) - middle).length() < 20.0
     expect way(middle, label_center(element)).dot(way(vec2(425.0, 425.0), middle)) > 0.99
   }
+}
+
+test "the point of beginning is named, and an arrowhead shows the way from it" (
+  call: (Bearing, Side),
+) {
+  page = drawn(deed_of(call, [], 0))
+  (line, head) = (spots(page, "boundary"), spots(page, "direction"))
+  expect way(head[0].mix(head[2], 0.5), head[1]).dot(way(line[0], line[1])) > 0.99
+
+  [tag] = elements(page, "beginning-tag") else panic("expected one tag")
+  at = vec2(float(between(tag, " x='", "'")), float(between(tag, " y='", "'")))
+  expect (at - line[0]).length() < 45.0
 }

@@ -9,6 +9,7 @@ pub type Spot = Vec2<F64>
 
 // The sheet has a square map, with a panel to its right.
 pub const map_side = 850.0
+pub const map_center: Spot = vec2(map_side, map_side) / 2.0
 pub const panel_width = 290.0
 
 // The parcel leaves this much of the map free on each side, for labels.
@@ -27,11 +28,10 @@ pub fn View.fit(corners: [Point], north: Bearing) -> View {
 
   bounds = space.Bounds.from_points(turned)
   pixels_per_unit = (map_side - 2.0 * parcel_margin) / bounds.size().max_abs_component()
-  middle = vec2(map_side, map_side) / 2.0
   View {
     north,
     pixels_per_unit,
-    corners: turned.map(corner => middle + (corner - bounds.center()).xy() * pixels_per_unit),
+    corners: turned.map(corner => map_center + (corner - bounds.center()).xy() * pixels_per_unit),
   }
 }
 

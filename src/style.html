@@ -9,6 +9,7 @@ polyline { fill: none; stroke: #22262b; stroke-linejoin: round; stroke-linecap: 
 .gap { stroke: #c4261d; stroke-width: 2; stroke-dasharray: 6 5 }
 .gap-ring { fill: none; stroke: #c4261d; stroke-width: 1.8 }
 .label { text-anchor: middle }
+.beginning-tag { font-size: 12px; font-weight: bold; text-anchor: middle }
 .thin, .leader, .true-north { fill: none; stroke: #667; stroke-width: 0.8 }
 .north-arrow, .north-arrow-light { stroke: #22262b; stroke-linejoin: round }
 .north-arrow-light { fill: #fffdf7 }
