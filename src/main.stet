@@ -50,7 +50,7 @@ fn save(options: Options, page: Str) {
 
 fn print_findings(findings: [Finding]) {
   for finding in findings {
-    Console.print("{finding.heading}: {printf.replace_control_chars(finding.text)}")
+    Console.print("{finding.heading}: {printf.replace_control_chars(finding.text())}")
   }
 }
 

@@ -6,8 +6,8 @@ const lot = "N 0 0 0 E 100\nN 90 0 0 E 100\nS 0 0 0 E 96\nN 90 0 0 W 97\n"
 const lot_report = """
   Basis of bearings: none stated
   Perimeter: 393.00 ft in 4 calls
-  Misclosure: 5.00 ft (1 in 79), S 36°52'12" W back to the beginning
-  Area: 9,606.00 sq ft (0.2205 acres), if a straight line closes the gap
+  Misclosure: 5.00 ft (1 in 79); S 36°52'12" W back to the beginning
+  Area: 9,606.00 sq ft (0.2205 acres); assumes a straight line across the gap
 
   """
 

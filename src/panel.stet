@@ -4,17 +4,19 @@ import unicode
 import vectors { vec2 }
 import unicode/wrapping
 import ./deed { Deed }
+import ./detail
 import ./legend
 import ./report { Finding }
 import ./sheet { View }
 import ./svg
+import ./traverse { Misclosure }
 
 const left = sheet.map_side + 20.0
 const width = sheet.panel_width - 54.0
 
 pub data Panel { marks: Html, bottom: F64 }
 
-pub fn draw(description: Deed, view: View, findings: [Finding]) -> Panel {
+pub fn draw(description: Deed, view: View, misclosure: Misclosure, findings: [Finding]) -> Panel {
   var panel = Panel { marks: "", bottom: 30.0 }
   panel.add_paragraph("title", 19.0, description.heading())
 
@@ -28,7 +30,14 @@ pub fn draw(description: Deed, view: View, findings: [Finding]) -> Panel {
 
   for finding in findings {
     panel.add_heading(finding.heading)
-    panel.add_paragraph(if finding.is_warning { "warning" } else { "finding" }, 13.0, finding.text)
+    class = if finding.is_warning { "warning" } else { "finding" }
+    for clause in finding.clauses { panel.add_paragraph(class, 13.0, clause) }
+  }
+
+  if misclosure is :measured(gap) and detail.is_needed(gap, view) {
+    middle = vec2(left + width / 2.0, panel.bottom + 20.0 + detail.radius)
+    panel.marks.add(detail.draw(gap, description.calls, view, middle))
+    panel.bottom = middle.y + detail.radius + 15.0
   }
 
   panel
@@ -49,5 +58,6 @@ fn Panel.add_paragraph(edit self, class: Str, font_size: F64, words: Str) {
 // The viewer chooses the font, so this is an estimate, in ems, that errs on the wide side.
 fn text_width(words: Str) -> F64 {
   capitals = words.bytes.count(byte => byte is 'A'..='Z')
-  F64(unicode.display_width(words)) * 0.54 + F64(capitals) * 0.24
+  narrow = words.bytes.count(byte => byte is ' ' | '.' | ',' | '\'' | 'i' | 'l' | 't')
+  F64(unicode.display_width(words)) * 0.56 + F64(capitals) * 0.22 - F64(narrow) * 0.26
 }

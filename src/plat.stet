@@ -14,11 +14,11 @@ const border = 14.0
 
 pub fn draw(description: Deed, walked: Traverse, findings: [Finding]) -> Text {
   view = View.fit(walked.corners, description.basis?.north else 0)
-  side_panel = panel.draw(description, view, findings)
+  side_panel = panel.draw(description, view, walked.misclosure, findings)
 
   // A long title makes the sheet taller, so that it can't push the findings off the page.
   width = map_side + sheet.panel_width
-  height = max(map_side, side_panel.bottom + border).ceil()
+  height = max(map_side, side_panel.bottom + 2.0 * border).ceil()
   marks = [
     frame(width, height),
     parcel(view),

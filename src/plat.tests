@@ -161,3 +161,19 @@ test "the point of beginning is named, and an arrowhead shows the way from it" (
   at = vec2(float(between(tag, " x='", "'")), float(between(tag, " y='", "'")))
   expect (at - line[0]).length() < 45.0
 }
+
+test "a short gap is enlarged, turned as it is on the map" (north: Bearing) {
+  // The last call overshoots, so the gap leads straight back along it.
+  page = drawn(deed.read("basis: {bearing.text(north)}\n{square}.01"))
+  boundary = spots(page, "boundary")
+  (first, last) = (spots(page, "detail-first"), spots(page, "detail-last"))
+  expect spots(page, "detail-gap") == [last[1], first[0]]
+  expect (first[0] - last[1]).length() > 50.0
+  expect way(last[1], first[0]).dot(way(boundary[4], boundary[3])) > 0.9999
+  expect way(first[0], first[1]).dot(way(boundary[0], boundary[1])) > 0.9999
+  expect way(last[0], last[1]).dot(way(boundary[3], boundary[4])) > 0.9999
+}
+
+test "a gap that's plain on the map isn't enlarged" {
+  expect elements(drawn(deed.read("{square}\nN 0 0 0 E 20")), "detail-gap").is_empty()
+}

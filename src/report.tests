@@ -1,7 +1,7 @@
 fn finding(heading: Str, source: Str) -> Text {
   description = deed.read(source)
   all = findings(description, traverse.walk(description))
-  (all.first_where(found => found.heading == heading) else panic("no such heading")).text
+  (all.first_where(found => found.heading == heading) else panic("no such heading")).text()
 }
 
 test "an acre or a hectare is measured in each unit" {
@@ -20,7 +20,7 @@ test "an acre or a hectare is measured in each unit" {
 test "a gap too small for two decimal places is still printed" {
   triangle = "N 0 0 0 E 300\nN 90 0 0 E 400\nS 53 07 48 W 500"
   expect finding("Misclosure", triangle).starts_with("0.00089 ft (1 in 1,34")
-  expect finding("Area", triangle).ends_with(", if a straight line closes the gap")
+  expect finding("Area", triangle).ends_with("; assumes a straight line across the gap")
 }
 
 test "a gap too small to measure is still printed" {
@@ -37,8 +37,8 @@ test "no gap is printed as zero" (digits: u16) {
 test "the basis is reported as it was given" {
   (line, expected) = each(
     ("", "none stated"),
-    ("basis: N 3 30 0 W", `the deed's north is N 03°30'00" W true`),
-    ("basis: N 0 0 9 E, grid", `grid; the deed's north is N 00°00'09" E true`),
+    ("basis: N 3 30 0 W", `N 03°30'00" W true is the deed's north`),
+    ("basis: N 0 0 9 E, grid", `grid; N 00°00'09" E true is the deed's north`),
   )
   expect finding("Basis of bearings", "{line}\nN 0 0 0 E 1") == expected
 }

@@ -4,10 +4,10 @@ polyline { fill: none; stroke: #22262b; stroke-linejoin: round; stroke-linecap: 
 .paper { fill: #fffdf7 }
 .frame { fill: none; stroke: #22262b; stroke-width: 1.2 }
 .parcel { fill: #eef1dc }
-.boundary { stroke-width: 2 }
+.boundary, .detail-first, .detail-last { stroke-width: 2 }
 .corner { fill: #fffdf7; stroke: #22262b; stroke-width: 1.2 }
-.gap { stroke: #c4261d; stroke-width: 2; stroke-dasharray: 6 5 }
-.gap-ring { fill: none; stroke: #c4261d; stroke-width: 1.8 }
+.gap, .detail-gap { stroke: #c4261d; stroke-width: 2; stroke-dasharray: 6 5 }
+.gap-ring, .detail-rim { fill: none; stroke: #c4261d; stroke-width: 1.8 }
 .label { text-anchor: middle }
 .beginning-tag { font-size: 12px; font-weight: bold; text-anchor: middle }
 .thin, .leader, .true-north { fill: none; stroke: #667; stroke-width: 0.8 }
