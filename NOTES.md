@@ -16,3 +16,4 @@
 ## Other rules
 - Due east and west are written as N 90°00'00" E and W, and due north and south as N and S 00°00'00" E, however the deed spelled them.
 - A label sits beside its line, outside the parcel if there's room. One that doesn't fit stays parallel to its line, moves away on a leader, and shrinks if it must. One that finds no room at all overlaps others, and is never dropped.
+- If two lines cross, the area is marked unreliable, and the first such pair is named. Lines that only touch, retrace or meet exactly at a corner don't count, and nor does a last call that overshoots the first by a loop of under a thousandth of the area.

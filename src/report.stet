@@ -1,5 +1,6 @@
 // What the examiner is told about a parcel, both in print and on the plat.
 import ./bearing
+import ./crossing { Crossing }
 import ./deed { Basis, Deed, Unit }
 import ./traverse { Misclosure, Traverse }
 
@@ -20,7 +21,7 @@ pub fn findings(description: Deed, walked: Traverse) -> List<Finding> {
       clauses: misclosure_clauses(walked.misclosure, deed.to_float(perimeter), unit),
       is_warning: walked.misclosure is not :zero,
     },
-    Finding { heading: "Area", clauses: area_clauses(walked, unit) },
+    area_finding(walked, unit),
   ]
 }
 
@@ -47,9 +48,18 @@ fn gap_text(length: F64, unit: Unit) -> Text {
   "{length.to_fixed(max(2, 1 - leading_place)).with_commas()} {unit.symbol}"
 }
 
-fn area_clauses(walked: Traverse, unit: Unit) -> List<Text> {
+fn area_finding(walked: Traverse, unit: Unit) -> Finding {
   squares = walked.area.to_fixed(2).with_commas()
   land = (walked.area / unit.squares_per_land_unit).to_fixed(4).with_commas()
-  area = "{squares} sq {unit.symbol} ({land} {unit.land_unit})"
-  if walked.misclosure is :zero { [area] } else { [area, "assumes a straight line across the gap"] }
+  var clauses: List<Text> = ["{squares} sq {unit.symbol} ({land} {unit.land_unit})"]
+  if walked.misclosure is not :zero { clauses.push("assumes a straight line across the gap") }
+
+  crossed = crossing.first(walked)
+  if crossed is some(lines) { clauses.push("unreliable, since {crossing_text(lines)}") }
+  Finding { heading: "Area", clauses, is_warning: crossed is not none }
+}
+
+fn crossing_text(lines: Crossing) -> Text {
+  later = lines.later else return "that line crosses call {lines.earlier}"
+  "call {later} crosses call {lines.earlier}"
 }

@@ -42,3 +42,10 @@ test "the basis is reported as it was given" {
   )
   expect finding("Basis of bearings", "{line}\nN 0 0 0 E 1") == expected
 }
+
+test "the area of a boundary that crosses itself comes with a warning" {
+  open = "N 90 0 0 E 10\nN 30 0 0 W 20\nN 90 0 0 E 10"
+  expect finding("Area", open).ends_with("gap; unreliable, since that line crosses call 2")
+  expect finding("Area", "{open}\nS 30 0 0 W 20")
+    == "0.00 sq ft (0.0000 acres); unreliable, since call 4 crosses call 2"
+}

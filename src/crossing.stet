@@ -1,0 +1,70 @@
+// Finds where a boundary crosses itself. That's the usual sign of a call in the wrong quadrant, and
+// it spoils the area, since loops that run opposite ways cancel.
+import vectors { Vec3 }
+import extra/space
+import extra/space/bvh
+import ./traverse { Point, Traverse }
+
+// These count calls from 1. `later` is none for the line across the gap.
+pub data Crossing { earlier: Int, later: Int? }
+
+type Segment { from: Point, to: Point }
+
+// A last call that overshoots a little may cut across the first. That's only the misclosure over
+// again, so it's let pass if the loop that it makes is under this share of the area.
+const overshoot_share = 0.001
+
+// Returns the earliest line that another crosses. Lines that only touch or retrace don't count.
+pub fn first(walked: Traverse) -> Crossing? {
+  corners = walked.corners
+  calls = corners.size - 1
+  var segments = List.filled_by(calls, i => Segment { from: corners[i], to: corners[i + 1] })
+  if walked.misclosure is :measured(_) {
+    segments.push(Segment { from: corners[calls], to: corners[0] })
+  }
+
+  // This is well above the rounding error in a corner.
+  tolerance = segments.sum(segment => (segment.to - segment.from).length()) * 1e-12
+  tree = bvh.new(segments.map(segment => segment.bounds()))
+  var nearby = List<Int>()
+  for i, segment in segments {
+    tree.query_box(segment.bounds(), edit nearby)
+    nearby.retain(j => {
+      j > i
+        and segment.crossing(segments[j], tolerance) is some(point)
+        and not (i == 0 and j == calls - 1 and is_overshoot(walked, point))
+    })
+
+    if nearby.min() is some(j) {
+      return Crossing { earlier: i + 1, later: if j < calls { j + 1 } else { none } }
+    }
+  }
+
+  none
+}
+
+fn is_overshoot(walked: Traverse, point: Point) -> Bool {
+  corners = walked.corners
+  loop_area = traverse.signed_area([point, corners[corners.size - 1], corners[0]]).abs()
+  walked.misclosure is :measured(_) and loop_area < walked.area * overshoot_share
+}
+
+fn Segment.bounds(self) -> space.Bounds<F64> {
+  space.Bounds.from_points([Vec3.of(@from, 0.0), Vec3.of(@to, 0.0)])
+}
+
+fn Segment.crossing(self, other: Segment, tolerance: F64) -> Point? {
+  _ = try other.cut_of(self, tolerance)
+  other.from.mix(other.to, try @cut_of(other, tolerance))
+}
+
+// Returns the fraction of `other` at which this segment's line, extended, passes between its ends.
+fn Segment.cut_of(self, other: Segment, tolerance: F64) -> F64? {
+  way = try (@to - @from).normalize()
+  (start, end) = (way.cross(other.from - @from), way.cross(other.to - @from))
+  if min(start, end) < -tolerance and max(start, end) > tolerance {
+    start / (start - end)
+  } else {
+    none
+  }
+}
