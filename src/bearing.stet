@@ -13,6 +13,8 @@ type Deflection = Int where 0 <= it <= quarter_turn
 type Quadrant { is_north: Bool, angle: Deflection, is_east: Bool }
 
 pub fn turned(bearing: Bearing, clockwise: Int) -> Bearing {
+  claim (result - bearing - clockwise) % 1_296_000 == 0
+
   (bearing + clockwise).floor_mod(full_turn)
 }
 
@@ -115,4 +117,8 @@ spec fn spells(source: [u8], degrees: Int, minutes: Int, seconds: Int) -> Bool {
     and source[9] == '"'
 }
 
-pub proof fn text_reads_back(bearing: Bearing) { claim read(text(bearing)) == some(bearing) }
+pub proof fn text_reads_back(seconds: Int) {
+  require 0 <= seconds <= 1_295_999
+
+  claim read(text(seconds)) is some(found) and found == seconds
+}
