@@ -1,0 +1,24 @@
+#!/bin/sh
+# Draws a regular polygon of 10,800 calls, which is far more than a map has room to label.
+set -eu
+
+awk 'BEGIN {
+  for (minutes = 0; minutes < 5400; minutes += 2) print "N", int(minutes / 60), minutes % 60, 0, "E", 10
+  for (minutes = 5400; minutes > 0; minutes -= 2) print "S", int(minutes / 60), minutes % 60, 0, "E", 10
+  for (minutes = 0; minutes < 5400; minutes += 2) print "S", int(minutes / 60), minutes % 60, 0, "W", 10
+  for (minutes = 5400; minutes > 0; minutes -= 2) print "N", int(minutes / 60), minutes % 60, 0, "W", 10
+}' > ring.deed
+
+"$PROGRAM" ring.deed ring.svg > report
+grep -qx 'Misclosure: none; the calls close exactly' report
+
+# A regular polygon's area is n s^2 / (4 tan(pi / n)).
+grep -qx 'Area: 928,191,601.93 sq ft (21,308.3472 acres)' report
+
+sed -n "s/^<text class='label'.*rotate(\([^)]*\)).*/\1/p" ring.svg > angles
+awk '$1 > -90 && $1 <= 90 { upright++ } END { exit !(upright == 10800 && NR == 10800) }' angles
+
+# One millionth of a foot in 108,000 feet is still a misclosure.
+sed '1s/10$/10.000001/' ring.deed | "$PROGRAM" - open.svg > report
+grep -q '^Misclosure: above zero' report
+grep -q "class='gap'" open.svg
