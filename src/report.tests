@@ -1,3 +1,6 @@
+import ./model
+import ./parcels
+
 fn finding(heading: Str, source: Str) -> Text {
   description = deed.read(source)
   all = findings(description, traverse.walk(description))
@@ -48,4 +51,34 @@ test "the area of a boundary that crosses itself comes with a warning" {
   expect finding("Area", open).ends_with("gap; unreliable, since that line crosses call 2")
   expect finding("Area", "{open}\nS 30 0 0 W 20")
     == "0.00 sq ft (0.0000 acres); unreliable, since call 4 crosses call 2"
+}
+
+fn number(word: Str) -> F64 {
+  word.trim_chars(ascii_set("()")).replace(",", "").to_float() else panic("not a number")
+}
+
+test "an irregular parcel's printed figures are the model's, rounded" (seed: Int) {
+  // Without its last call, a parcel has a large gap.
+  all = parcels.irregular(seed)
+  description = Deed { calls: all[..all.size - each(0, 1)] }
+  expected = model.survey(description.calls)
+  [_, perimeter, misclosure, area] = findings(description, traverse.walk(description)) else {
+    panic("expected four findings")
+  }
+
+  expect (number(perimeter.text().cut(' ').0) - expected.perimeter).abs() < 1e-6
+
+  [squares, "sq", "ft", acres, "acres)"] = area.clauses[0].words().list() else panic("not an area")
+  expect (number(squares) - expected.area).abs() < 0.00501
+  expect (number(acres) - expected.area / 43_560.0).abs() < 0.0000501
+  expect area.clauses[1] == "assumes a straight line across the gap"
+
+  gap = expected.gap.length()
+  if gap < expected.perimeter / 1e9 { return }  // A gap this faint has no figures.
+
+  [length, "ft", "(1", "in", ratio] = misclosure.clauses[0].words().list() else panic("not a gap")
+  expect (number(length) - gap).abs() < min(0.00501, gap * 0.05)
+  expect (number(ratio) - expected.perimeter / gap).abs() < 0.5 + number(ratio) * 2e-6
+  expect bearing.read(misclosure.clauses[1].trim_suffix(" back to the beginning")) is some(way)
+    and expected.seconds_from_gap(way) < 1.0
 }

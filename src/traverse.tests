@@ -1,4 +1,6 @@
 import ./deed { Distance }
+import ./model
+import ./parcels { Steps }
 
 type Side = Distance where it <= 100_000
 
@@ -51,4 +53,42 @@ test "a gap that floats can't see is still not zero" {
   walked = walk_text("N 0 0 0 E 6\nS 0 0 1 E 4\nS 0 0 1 W 4\nN 0 0 2 E 1\nN 0 0 2 W 1")
   expect walked.corners[5].length() < 1e-14
   expect walked.misclosure is :faint
+}
+
+// A corner is good to about one part in 10^15 of the perimeter, and the limits here follow from
+// that.
+fn expect_model_agrees(calls: [Call]) {
+  (walked, expected) = (walk(Deed { calls }), model.survey(calls))
+  error = expected.perimeter * 2e-15
+  expect (walked.area - expected.area).abs() <= error * expected.perimeter
+  for i, step in expected.steps {
+    expect (walked.corners[i + 1] - walked.corners[i] - step).length() <= error
+  }
+
+  expect (walked.misclosure is :zero) == expected.closes()
+  match walked.misclosure {
+    :zero => {}
+    :faint => expect expected.gap.length() < expected.perimeter / 1e9 + error
+    :measured(gap) => {
+      expect (gap.length - expected.gap.length()).abs() <= error
+      expect expected.seconds_from_gap(gap.bearing) < 1.0
+    }
+  }
+}
+
+test "an irregular parcel's area and gap agree with the model's" (seed: Int) {
+  expect_model_agrees(parcels.irregular(seed))
+}
+
+test "any calls' area and gap agree with the model's" (steps: Steps) {
+  expect_model_agrees(parcels.calls_of(steps))
+}
+
+test "a gap near the limit of measuring agrees with the model's" (way: Bearing, start: Bearing) {
+  // The triangle's perimeter is 3,000, so the limit is 3 millionths.
+  triangle = [0, 432_000, 864_000].map(turn => {
+    Call { bearing: bearing.turned(start, turn), distance: 1000 }
+  })
+
+  expect_model_agrees(triangle + [Call { bearing: way, distance: each(0.000002, 0.000004) }])
 }

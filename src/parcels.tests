@@ -1,0 +1,56 @@
+// Made-up parcels for tests to draw on.
+import math { tau }
+import random
+import vectors { Vec2, vec2 }
+import ./bearing { Bearing }
+import ./deed { Call, Distance, Length }
+
+pub type Side = Distance where it <= 1_000_000
+
+// Calls that go anywhere at all. They may cross, retrace, or differ in size a trillion times.
+pub type Steps = List<(Bearing, Side)> where it.size > 0
+
+pub fn calls_of(steps: [(Bearing, Side)]) -> List<Call> {
+  steps.map(((way, distance)) => Call { bearing: way, distance })
+}
+
+// A parcel of 4 to 16 corners at uneven distances from a point inside it, so it's usually concave
+// and never crosses itself. It's from about ten feet to twenty miles across.
+pub fn irregular(seed: Int) -> List<Call> {
+  var rng = random.new(seed)
+  (count, radius) = (4 + rng.below(13), (10.0).pow(1.0 + 3.7 * rng.float()))
+  start = rng.float() * tau
+  corners = List.filled_by(count, i => {
+    angle = start + (F64(i) + 0.8 * rng.float()) * tau / F64(count)
+    vec2(angle.sin(), angle.cos()) * radius * (0.2 + 0.8 * rng.float())
+  })
+
+  surveyed(if rng.chance(0.5) { corners } else { corners.reversed() })
+}
+
+// Describes corners as a surveyor would, to the second and the hundredth. So the calls nearly
+// close.
+fn surveyed(corners: [Vec2<F64>]) -> List<Call> {
+  List.filled_by(corners.size, i => {
+    step = corners[(i + 1) % corners.size] - corners[i]
+    seconds = whole(step.x.atan2(step.y).to_degrees() * 3600.0)
+    Call {
+      bearing: seconds.floor_mod(1_296_000),
+      distance: Length.units(whole(step.length() * 100.0) * 10_000),
+    }
+  })
+}
+
+fn whole(value: F64) -> Int { value.round().to_int() else panic("a parcel is finite") }
+
+test "most irregular parcels are concave" {
+  concave = List.filled_by(100, seed => irregular(seed)).count(calls => {
+    turns = List.filled_by(calls.size - 1, i => {
+      (calls[i + 1].bearing - calls[i].bearing).floor_mod(1_296_000) < 648_000
+    })
+
+    turns.has(true) and turns.has(false)
+  })
+
+  expect concave > 80
+}
