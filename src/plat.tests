@@ -1,36 +1,11 @@
 // These tests read the finished SVG, since that's what the examiner sees.
 import ./bearing { Bearing }
-import ./deed { Basis, Call, Distance }
-
-type Side = Distance where it <= 1_000_000
+import ./deed { Basis, Call }
+import ./drawing { between, drawn, elements, float, label_center, label_degrees, spots }
+import ./model
+import ./parcels { Side, Steps }
 
 const square = "N 20 0 0 E 50\nS 70 0 0 E 50\nS 20 0 0 W 50\nN 70 0 0 W 50"
-
-fn drawn(description: Deed) -> Text {
-  walked = traverse.walk(description)
-  draw(description, walked, report.findings(description, walked))
-}
-
-// Each element is on a line of its own.
-fn elements(page: Str, class: Str) -> List<Text> {
-  page.lines().filter(line => line.contains(" class='{class}'")).map(line => "{line}")
-}
-
-fn between(source: Str, before: Str, after: Str) -> Text {
-  (source.cut_text(before).1 else panic("no {before}")).cut_text(after).0
-}
-
-fn float(source: Str) -> F64 { source.to_float() else panic("not a number") }
-
-fn spot(pair: Str) -> Spot {
-  (x, y) = pair.cut(',')
-  vec2(float(x), float(y else ""))
-}
-
-fn spots(page: Str, class: Str) -> List<Spot> {
-  [element] = elements(page, class) else panic("expected one {class}")
-  between(element, "points='", "'").words().map(pair => spot(pair))
-}
 
 fn deed_of(first: (Bearing, Side), rest: [(Bearing, Side)], north: Bearing) -> Deed {
   calls = ([first][..] + rest).map(((way, distance)) => Call { bearing: way, distance })
@@ -56,11 +31,57 @@ test "a gap joins the two ends of the boundary" (
   north: Bearing,
 ) {
   description = deed_of(first, rest, north)
-  if traverse.walk(description).misclosure is :zero { return }
+  if model.survey(description.calls).closes() { return }
   page = drawn(description)
   boundary = spots(page, "boundary")
   expect boundary.size == rest.size + 2
   expect spots(page, "gap") == [boundary[rest.size + 1], boundary[0]]
+}
+
+fn expect_gap_is_shown(description: Deed) {
+  page = drawn(description)
+  boundary = spots(page, "boundary")
+  end = boundary[description.calls.size]
+  expect spots(page, "gap") == [end, boundary[0]]
+  expect elements(page, "gap-ring").map(ring => drawing.circle_center(ring)) == [end]
+  expect elements(page, "corner").any(corner => drawing.circle_center(corner) == end)
+
+  // The plat says in red just what the report says.
+  reported = report.findings(description, traverse.walk(description))[2]
+  expect reported.heading == "Misclosure" and not reported.text().contains("none")
+  expect drawing.words_of(page, "warning").starts_with(reported.clauses.join(" "))
+}
+
+test "an irregular parcel's gap is drawn and printed" (seed: Int, north: Bearing) {
+  calls = parcels.irregular(seed)
+  expect not model.survey(calls).closes()
+  expect_gap_is_shown(Deed { calls, basis: Basis { north } })
+}
+
+test "one second or one millionth shows as a gap" (start: Bearing, a: Side, b: Side, at: u8) {
+  var calls = List.filled_by(4, i => Call {
+    bearing: bearing.turned(start, i * 324_000),
+    distance: if i % 2 == 0 { a } else { b },
+  })
+
+  expect elements(drawn(Deed { calls }), "gap-ring").is_empty()
+
+  edit slip = calls[at % 4]
+  if each(true, false) {
+    slip.bearing = bearing.turned(slip.bearing, 1)
+  } else {
+    slip.distance += 0.000001
+  }
+
+  expect_gap_is_shown(Deed { calls })
+}
+
+test "the style sheet makes a gap's marks red" {
+  page = drawn(deed.read("{square}.01"))
+  (class, paint) = each(("gap", "stroke"), ("gap-ring", "stroke"), ("warning", "fill"))
+  rules =
+    page.lines().filter(line => line.starts_with(".{class} ") or line.starts_with(".{class},"))
+  expect rules.size == 1 and rules[0].contains("{paint}: #c4261d")
 }
 
 test "a title can't add markup" {
@@ -105,8 +126,57 @@ test "the scale bar measures a call" (call: (Bearing, Side)) {
   expect (measured / deed.to_float(call.1) - 1.0).abs() < 0.001
 }
 
-fn label_center(element: Str) -> Spot { spot(between(element, "translate(", ")")) }
-fn label_degrees(element: Str) -> F64 { float(between(element, "rotate(", ")")) }
+// Measures the plat as an examiner would, with only its scale bar and its north arrow.
+fn expect_drawn_to_scale(calls: [Call], north: Bearing) {
+  page = drawn(Deed { calls, basis: Basis { north } })
+  (bar, boundary) = (spots(page, "scale-bar"), spots(page, "boundary"))
+  stated = float(drawing.words_of(page, "scale").trim_suffix(" ft").replace(",", ""))
+  pixels_per_foot = (bar[2] - bar[1]).length() / stated
+
+  radians = (F64(north) / 3600.0).to_radians()
+  (up, right) = (vec2(radians.sin(), -radians.cos()), vec2(radians.cos(), radians.sin()))
+  arrow = spots(page, "north-arrow")
+  expect (way(arrow[0], arrow[1]) - up).length() < 0.001
+
+  // Points are written to 0.01 pixels, and the bar is at least 94 pixels long.
+  expected = model.survey(calls)
+  expect boundary.size == calls.size + 1
+  for i, step in expected.steps {
+    line = (right * step.x + up * step.y) * pixels_per_foot
+    expect (boundary[i + 1] - boundary[i] - line).length() < 0.015 + line.length() * 6e-5
+  }
+
+  // The shaded figure is the boundary's, and has the model's area.
+  expect spots(page, "parcel") == boundary
+  var doubled = 0.0, around = 0.0
+  for i, corner in boundary {
+    next = boundary[(i + 1) % boundary.size]
+    doubled += corner.cross(next)
+    around += (next - corner).length()
+  }
+
+  area = expected.area * pixels_per_foot * pixels_per_foot
+  expect (doubled.abs() / 2.0 - area).abs() < 0.01 * around + area * 1.2e-4
+}
+
+test "an irregular parcel is drawn to the scale bar and the arrow" (seed: Int, north: Bearing) {
+  expect_drawn_to_scale(parcels.irregular(seed), north)
+}
+
+test "any calls are drawn to the scale bar and the arrow" (steps: Steps, north: Bearing) {
+  expect_drawn_to_scale(parcels.calls_of(steps), north)
+}
+
+test "every arrowhead points the way that its own call runs" (seed: Int, north: Bearing) {
+  page = drawn(Deed { calls: parcels.irregular(seed), basis: Basis { north } })
+  boundary = spots(page, "boundary")
+  heads = elements(page, "direction").map(head => drawing.points_of(head))
+  for i in 1..boundary.size {
+    (from, to) = (boundary[i - 1], boundary[i])
+    if (to - from).length() < 51.0 { continue }
+    expect heads.any(head => (head[1] - from.mix(to, 0.5) - way(from, to) * 5.0).length() < 0.03)
+  }
+}
 
 fn expect_one_label_for_each_call(description: Deed) {
   page = drawn(description)

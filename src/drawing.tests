@@ -1,0 +1,50 @@
+// Draws a plat, and reads its marks back from the SVG's text.
+import vectors { vec2 }
+import ./deed { Deed }
+import ./plat
+import ./report
+import ./sheet { Spot }
+import ./traverse
+
+pub fn drawn(description: Deed) -> Text {
+  walked = traverse.walk(description)
+  plat.draw(description, walked, report.findings(description, walked))
+}
+
+// Each element is on a line of its own.
+pub fn elements(page: Str, class: Str) -> List<Text> {
+  page.lines().filter(line => line.contains(" class='{class}'")).map(line => "{line}")
+}
+
+pub fn between(source: Str, before: Str, after: Str) -> Text {
+  (source.cut_text(before).1 else panic("no {before}")).cut_text(after).0
+}
+
+pub fn float(source: Str) -> F64 { source.to_float() else panic("not a number") }
+
+pub fn spot(pair: Str) -> Spot {
+  (x, y) = pair.cut(',')
+  vec2(float(x), float(y else ""))
+}
+
+pub fn spots(page: Str, class: Str) -> List<Spot> {
+  [element] = elements(page, class) else panic("expected one {class}")
+  points_of(element)
+}
+
+pub fn label_center(element: Str) -> Spot { spot(between(element, "translate(", ")")) }
+pub fn label_degrees(element: Str) -> F64 { float(between(element, "rotate(", ")")) }
+
+pub fn points_of(element: Str) -> List<Spot> {
+  between(element, "points='", "'").words().map(pair => spot(pair))
+}
+
+pub fn circle_center(element: Str) -> Spot {
+  vec2(float(between(element, " cx='", "'")), float(between(element, " cy='", "'")))
+}
+
+// Returns the words of all the texts of one class, joined as they'd be read.
+pub fn words_of(page: Str, class: Str) -> Text {
+  rows = elements(page, class).map(element => between(element, ">", "<"))
+  rows.join(" ").replace("&#39;", "'").replace("&quot;", `"`)
+}
