@@ -1,6 +1,7 @@
 // Draws a plat, and reads its marks back from the SVG's text.
 import vectors { vec2 }
 import ./deed { Deed }
+import ./label { Style }
 import ./plat
 import ./report
 import ./sheet { Spot }
@@ -47,4 +48,40 @@ pub fn circle_center(element: Str) -> Spot {
 pub fn words_of(page: Str, class: Str) -> Text {
   rows = elements(page, class).map(element => between(element, ">", "<"))
   rows.join(" ").replace("&#39;", "'").replace("&quot;", `"`)
+}
+
+// A label as it's written, with its call's line and the leader that's written just before it.
+// `along` is the way that it reads, and `half` is half of its width and height.
+pub data Written {
+  line: (Spot, Spot),
+  leader: List<Spot>?,
+  center: Spot,
+  along: Spot,
+  half: Spot,
+  font_size: F64,
+}
+
+pub fn written_labels(description: Deed) -> List<Written> {
+  page = drawn(description)
+  (rows, boundary) = (page.lines(), spots(page, "boundary"))
+  var labels = List<Written>()
+  for at, row in rows {
+    if not row.contains(" class='label'") { continue }
+    i = labels.size
+    radians = label_degrees(row).to_radians()
+    font_size = float(between(row, "font-size='", "'"))
+    style = Style { font_size, is_stacked: row.count("<tspan") == 2 }
+    labels.push(Written {
+      line: (boundary[i], boundary[i + 1]),
+      leader: if rows[at - 1].contains(" class='leader'") { points_of(rows[at - 1]) } else { none },
+      center: label_center(row),
+      along: vec2(radians.cos(), radians.sin()),
+      half: style.extent(description.calls[i], description.unit) / 2.0,
+      font_size,
+    })
+  }
+
+  expect labels.size == description.calls.size
+  expect elements(page, "leader").size == labels.count(each => each.leader is not none)
+  labels
 }

@@ -18,6 +18,9 @@ const few = 12
 // The space between a line and a label that's beside it.
 const clearance = 5.0
 
+// A line inks the cells that it passes through, which reach less than this far from it.
+const own_ink = 2.2
+
 // Where a label with a leader may go, nearest first: how far outside its line and how far along it,
 // in ems. A negative distance is inside.
 const leader_offsets: List<(F64, F64)> = offsets_by_distance()
@@ -139,12 +142,24 @@ fn Line.block(self, style: Style, unit: Unit, side: F64) -> Block {
   Block { center, along: @along, width: extent.x, height: extent.y }
 }
 
+// Returns the space that has to be free for a label beside the line. It runs from the line to as
+// far again beyond the label, since a label that's nearer to another line would be read as that
+// one's.
+fn Line.lane(self, block: Block, side: F64) -> Block {
+  far = 2.0 * clearance + block.height
+  Block {
+    ..block,
+    center: @middle + @outward * (side * (own_ink + far) / 2.0),
+    height: far - own_ink,
+  }
+}
+
 fn Line.place_beside(self, unit: Unit, min_font_size: F64, edit inked: Occupancy) -> Position? {
   for font_size in font_sizes.filter(size => size >= min_font_size) {
     for (side, is_stacked) in [(1.0, false), (1.0, true), (-1.0, false), (-1.0, true)] {
       style = Style { font_size, is_stacked }
       block = @block(style, unit, side)
-      if block.width <= @length and inked.has_room_for(block) {
+      if block.width <= @length and inked.has_room_for(@lane(block, side)) {
         inked.add(block)
         return Position { center: block.center, style }
       }

@@ -1,0 +1,106 @@
+// Where labels stand in the finished SVG: on the map, clear of each other, and plainly belonging to
+// their own lines.
+import vectors { vec2 }
+import ./bearing { Bearing }
+import ./deed { Basis, Call, Deed }
+import ./drawing { Written }
+import ./parcels { Steps }
+import ./sheet { Spot }
+
+fn labels_of(calls: [Call], north: Bearing) -> List<Written> {
+  drawing.written_labels(Deed { calls, basis: Basis { north } })
+}
+
+fn middle(label: Written) -> Spot { (label.line.0 + label.line.1) / 2.0 }
+fn across(way: Spot) -> Spot { vec2(-way.y, way.x) }
+
+// Returns how far a label reaches from its center in one direction.
+fn reach(label: Written, way: Spot) -> F64 {
+  label.along.dot(way).abs() * label.half.x + label.along.cross(way).abs() * label.half.y
+}
+
+// Returns how far a spot is outside a label, or below zero for one that's inside.
+fn outside(label: Written, spot: Spot) -> F64 {
+  offset = spot - label.center
+  max(label.along.dot(offset).abs() - label.half.x, label.along.cross(offset).abs() - label.half.y)
+}
+
+// Two convex shapes are apart if their shadows are, along a side of one or the other. The layout
+// looks at points a pixel apart, so up to a pixel doesn't count.
+fn overlap(a: Written, b: Written) -> Bool {
+  [a.along, across(a.along), b.along, across(b.along)].all(way => {
+    (a.center - b.center).dot(way).abs() < reach(a, way) + reach(b, way) - 1.0
+  })
+}
+
+fn is_struck(label: Written, from: Spot, to: Spot) -> Bool {
+  normal = across(to - from).normalize() else label.along
+  [label.along, across(label.along), normal].all(way => {
+    apart = ((from + to) / 2.0 - label.center).dot(way).abs()
+    apart < reach(label, way) + (to - from).dot(way).abs() / 2.0 - 1.0
+  })
+}
+
+fn distance(spot: Spot, line: (Spot, Spot)) -> F64 {
+  (from, to) = line
+  if from == to { return (spot - from).length() }
+  share = ((spot - from).dot(to - from) / (to - from).length_squared()).clamp(0.0, 1.0)
+  (spot - from.mix(to, share)).length()
+}
+
+// This holds however crowded the map is.
+fn expect_on_map_and_tied_to_line(labels: [Written]) {
+  for label in labels {
+    for way in [vec2(1.0, 0.0), vec2(0.0, 1.0)] {
+      expect (label.center.dot(way) - 425.0).abs() + reach(label, way) < 405.01
+    }
+
+    if label.leader is some(leader) {
+      expect leader.size == 2 and (leader[0] - middle(label)).length() < 0.02
+      expect outside(label, leader[1]).abs() < 0.02
+    } else {
+      // It's centered on its line, with 5 pixels between them.
+      expect label.along.dot(middle(label) - label.center).abs() < 0.02
+      expect (outside(label, middle(label)) - 5.0).abs() < 0.02
+    }
+  }
+}
+
+// This holds as long as every label finds room.
+fn expect_legible(labels: [Written]) {
+  expect_on_map_and_tied_to_line(labels)
+  for i, label in labels {
+    for j, other in labels {
+      expect not is_struck(label, other.line.0, other.line.1)
+      if j == i { continue }
+      expect not overlap(label, other)
+      if other.leader is some(leader) { expect not is_struck(label, leader[0], leader[1]) }
+
+      // With no leader, a label is taken to belong to the nearest line. Two lines within 2.5 pixels
+      // of each other are drawn as one.
+      if label.leader is none {
+        expect distance(label.center, other.line) > distance(label.center, label.line) - 2.5
+      }
+    }
+  }
+}
+
+test "any calls' labels are on the map, and tied to their own lines" (
+  steps: Steps,
+  north: Bearing,
+) {
+  expect_on_map_and_tied_to_line(labels_of(parcels.calls_of(steps), north))
+}
+
+test "an irregular parcel's labels are legible" (seed: Int, north: Bearing) {
+  expect_legible(labels_of(parcels.irregular(seed), north))
+}
+
+test "the two sides of a narrow notch keep their own labels" (north: Bearing) {
+  width = each(2, 3, 4, 6, 10, 20, 22, 24, 30)
+  notched = deed.read("""
+    N 0 0 0 E 630\nN 90 0 0 E 300\nS 0 0 0 E 400\nN 90 0 0 E {width}
+    N 0 0 0 E 400\nN 90 0 0 E {330 - width}\nS 0 0 0 E 630\nN 90 0 0 W 630
+    """)
+  expect_legible(labels_of(notched.calls, north))
+}
