@@ -7,3 +7,27 @@ test "a line one second off vertical stays inside the range" {
   expect "{upright_angle(1)}" == "-89.9997"
   expect "{upright_angle(1_295_999)}" == "89.9997"
 }
+
+// These are Helvetica's and Arial's widths, in thousandths of an em.
+table glyph_width(glyph: Char) -> Int {
+  'W'                             => 944
+  'm'                             => 833
+  'N'                             => 722
+  'S' or 'E'                      => 667
+  '°'                             => 400
+  '"'                             => 355
+  ' ' or ',' or '.' or 'f' or 't' => 278
+  '\''                            => 191
+  else                            => 556
+}
+
+fn ems(words: Str) -> F64 {
+  F64(words.char_list().sum(glyph => glyph_width(glyph))) / 1000.0
+}
+
+test "a label's words fit the space that's kept for them" (call: Call, unit: Unit) {
+  (direction, distance) = (ems(bearing.text(call.bearing)), ems(unit.length_text(call.distance)))
+  expect Style { font_size: 1.0, is_stacked: true }.extent(call, unit).x >= max(direction, distance)
+  expect Style { font_size: 1.0, is_stacked: false }.extent(call, unit).x
+    >= direction + 0.5 + distance
+}

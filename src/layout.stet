@@ -10,6 +10,7 @@ import ./traverse
 
 // The smallest sizes can only be read by zooming in, which is still better than overlapping.
 const font_sizes = [13.0, 11.0, 9.0, 8.0, 7.0, 6.0, 5.0, 4.0, 3.0]
+const smallest_font = font_sizes[font_sizes.size - 1]
 
 // How often to start over before shrinking the font, if no more than `few` labels found no room.
 const retries = 6
@@ -102,7 +103,7 @@ fn arrange(lines: [Line], unit: Unit, inked: Occupancy) -> List<Position> {
     if placed == lines.size { break }
   }
 
-  style = Style { font_size: font_sizes[font_sizes.size - 1], is_stacked: false }
+  style = Style { font_size: smallest_font, is_stacked: false }
   List.filled_by(lines.size, i => {
     found[i] else Position { center: lines[i].block(style, unit, 1.0).center, style }
   })
@@ -122,14 +123,23 @@ fn find_positions(
 
   // A label can wall in a neighbor's line, so those that found no room go first the next time.
   var waiting = List.filled_by(lines.size, i => i).filter(i => positions[i] is none)
+  var with_leaders = Occupancy.new()
   for _ in 0..=retries {
-    var with_leaders = copy inked
+    with_leaders = copy inked
     for i in waiting {
       positions[i] = lines[i].place_with_leader(unit, min_font_size, edit with_leaders)
     }
 
     if not 0 < waiting.count(i => positions[i] is none) <= few { break }
     waiting.sort_by(i => positions[i] is not none)
+  }
+
+  // With no smaller font to try, a leader that crosses other marks is better than an overlap.
+  if min_font_size == smallest_font {
+    for i in waiting.filter(i => positions[i] is none) {
+      positions[i] =
+        lines[i].place_with_leader(unit, min_font_size, edit with_leaders, may_cross: true)
+    }
   }
 
   positions
@@ -169,17 +179,26 @@ fn Line.place_beside(self, unit: Unit, min_font_size: F64, edit inked: Occupancy
   none
 }
 
-fn Line.place_with_leader(self, unit: Unit, font_size: F64, edit inked: Occupancy) -> Position? {
+fn Line.place_with_leader(
+  self,
+  unit: Unit,
+  font_size: F64,
+  edit inked: Occupancy,
+  may_cross: Bool = false,
+) -> Position? {
   style = Style { font_size, is_stacked: true }
   on_line = Block { ..@block(style, unit, 1.0), center: @middle }
+
+  // A leader that needs no clear path can reach as far as one in the largest font.
+  em = if may_cross { font_sizes[0] } else { font_size }
   for (away, along) in leader_offsets {
-    across = away * font_size + (on_line.height / 2.0).copysign(away)
-    block = Block { ..on_line, center: @middle + @outward * across + @along * (along * font_size) }
+    across = away * em + (on_line.height / 2.0).copysign(away)
+    block = Block { ..on_line, center: @middle + @outward * across + @along * (along * em) }
     tip = block.nearest_to(@middle)
 
     // The leader's first few pixels are bound to touch its own line.
     start = @middle + (tip - @middle).normalize_or_zero() * clearance
-    if inked.has_room_for_line(start, tip) and inked.has_room_for(block) {
+    if (may_cross or inked.has_room_for_line(start, tip)) and inked.has_room_for(block) {
       inked.add_line(start, tip)
       inked.add(block)
       return Position { center: block.center, style, leader: (@middle, tip) }

@@ -28,6 +28,22 @@ pub fn irregular(seed: Int) -> List<Call> {
   surveyed(if rng.chance(0.5) { corners } else { corners.reversed() })
 }
 
+// A tract with three straight sides, whose fourth follows a creek in `bends` short calls. The creek
+// wanders up to 80 degrees either way, so it never crosses itself.
+pub fn creek(seed: Int, bends: Int) -> List<Call> {
+  var rng = random.new(seed)
+  var corners: List<Vec2<F64>> = [vec2(0.0, 0.0)]
+  for i in 0..bends {
+    angle = (160.0 * rng.float() - 80.0).to_radians()
+    corners.push(corners[i] + vec2(angle.cos(), angle.sin()) * (8.0 + 52.0 * rng.float()))
+  }
+
+  mouth = corners[bends]
+  south = (corners.map(corner => corner.y).min() else 0.0) - mouth.x * (0.3 + rng.float())
+  corners.extend([vec2(mouth.x, south), vec2(0.0, south)])
+  surveyed(if rng.chance(0.5) { corners } else { corners.reversed() })
+}
+
 // Describes corners as a surveyor would, to the second and the hundredth. So the calls nearly
 // close.
 fn surveyed(corners: [Vec2<F64>]) -> List<Call> {

@@ -7,6 +7,8 @@ import ./drawing { Written }
 import ./parcels { Steps }
 import ./sheet { Spot }
 
+type Bends = Int where 5 <= it <= 120
+
 fn labels_of(calls: [Call], north: Bearing) -> List<Written> {
   drawing.written_labels(Deed { calls, basis: Basis { north } })
 }
@@ -74,7 +76,11 @@ fn expect_legible(labels: [Written]) {
       expect not is_struck(label, other.line.0, other.line.1)
       if j == i { continue }
       expect not overlap(label, other)
-      if other.leader is some(leader) { expect not is_struck(label, leader[0], leader[1]) }
+
+      // Only a leader in the smallest font may cross a label.
+      if other.leader is some(leader) and other.font_size > 3.0 {
+        expect not is_struck(label, leader[0], leader[1])
+      }
 
       // With no leader, a label is taken to belong to the nearest line. Two lines within 2.5 pixels
       // of each other are drawn as one.
@@ -94,6 +100,27 @@ test "any calls' labels are on the map, and tied to their own lines" (
 
 test "an irregular parcel's labels are legible" (seed: Int, north: Bearing) {
   expect_legible(labels_of(parcels.irregular(seed), north))
+}
+
+test "a creek's labels are legible" (seed: Int, bends: Bends, north: Bearing) {
+  expect_legible(labels_of(parcels.creek(seed, bends), north))
+}
+
+test "a label that its neighbors wall in doesn't overlap them" {
+  expect_legible(labels_of(parcels.creek(5, 39), 62))
+  expect_legible(labels_of(parcels.creek(567, 10), 20))
+}
+
+// Even a short creek can have a call in a tight pocket, but that has to stay rare.
+test "few short creeks need the smallest font" {
+  creeks = List.filled_by(40, seed => labels_of(parcels.creek(seed, 15), seed * 30_001))
+  expect creeks.count(labels => labels.any(label => label.font_size == 3.0)) <= 1
+}
+
+test "a label with no room at all stays beside its own line" {
+  labels = labels_of(parcels.creek(1, 1500), 0)
+  expect labels.count(label => label.font_size == 3.0 and label.leader is none) > 100
+  expect_on_map_and_tied_to_line(labels)
 }
 
 test "the two sides of a narrow notch keep their own labels" (north: Bearing) {
