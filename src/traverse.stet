@@ -25,7 +25,7 @@ pub fn walk(description: Deed) -> Traverse {
   claim result.corners.size == description.calls.size + 1
 
   // However small the floats make a gap, only an exact closure is called zero.
-  claim (result.misclosure is :zero) == closure.is_exact(description.calls)
+  claim (result.misclosure is :zero) == closure.closes(description.calls)
 
   corners = corners_of(description.calls)
   misclosure = if closure.is_exact(description.calls) {
