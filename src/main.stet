@@ -22,6 +22,18 @@ Options is cli.Cli { deed as "DEED", svg as "SVG" }
 type Failure = bad_deed(Text) | same_file | read_failed(Text) | write_failed(Text)
 
 fn run(options: Options) {
+  // A run that succeeds has saved the plat of the deed that it read, and printed its misclosure.
+  claim if succeeds {
+    any deed.read(_) returned description {
+      walked = traverse.walk(description)
+      findings = report.findings(description, walked)
+      any save(_, page) returned _ { page == plat.draw(description, walked, findings) }
+        and any Console.print(line) returned _ {
+          line == "Misclosure: {printf.replace_control_chars(findings[2].text())}"
+        }
+    }
+  }
+
   input = io.reader_or_stdin(options.deed.path()).read_all() catch e {
     fail Failure.read_failed("{e}")
   }

@@ -1,5 +1,6 @@
 // These tests run the real main on a simulated machine.
 import server/scenarios { CommandResult, read_file, run_command, write_file }
+import ./drawing
 
 const lot = "N 0 0 0 E 100\nN 90 0 0 E 100\nS 0 0 0 E 96\nN 90 0 0 W 97\n"
 
@@ -20,6 +21,7 @@ test "a deed is drawn and reported from a file or from standard input" with scen
     expect run_command("lot out.svg") == CommandResult { stdout: lot_report }
     expect run_command("- out.svg", input: lot) == CommandResult { stdout: lot_report }
     expect read_file("out.svg") is some(page) and page.starts_with("<svg ")
+    expect read_file("out.svg") == drawing.drawn(deed.read(lot))
   })
 }
 

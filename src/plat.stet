@@ -13,26 +13,42 @@ const style: Html = embed "style.html"
 const border = 14.0
 
 pub fn draw(description: Deed, walked: Traverse, findings: [Finding]) -> Text {
-  view = View.fit(walked.corners, description.basis?.north else 0)
+  // This ties the file to compose's claims. The library's `xml` only replaces control characters.
+  claim result == compose(description, walked, findings).xml()
+
+  compose(description, walked, findings).xml()
+}
+
+fn view_of(description: Deed, walked: Traverse) -> View {
+  View.fit(walked.corners, description.basis?.north else 0)
+}
+
+fn compose(description: Deed, walked: Traverse, findings: [Finding]) -> Html {
+  spec corners = view_of(description, walked).corners
+  spec end = corners[corners.size - 1]
+
+  // The boundary has every corner as it was walked, and a gap is dashed and ringed.
+  claim svg.has(result, svg.line("boundary", corners))
+  claim if walked.misclosure is not :zero {
+    svg.has(result, svg.line("gap", [end, corners[0]]))
+      and svg.has(result, svg.circle("gap-ring", end, 10.0))
+  }
+
+  view = view_of(description, walked)
   side_panel = panel.draw(description, view, walked.misclosure, findings)
 
   // A long title makes the sheet taller, so that it can't push the findings off the page.
   width = map_side + sheet.panel_width
   height = max(map_side, side_panel.bottom + 2.0 * border).ceil()
   marks = [
+    style,
     frame(width, height),
     parcel(view),
     gap(view, walked.misclosure),
     labels(description, view),
     side_panel.marks,
   ]
-  page: Html = """
-    <svg xmlns="http://www.w3.org/2000/svg" width="{width}" height="{height}" viewBox="0 0 {width} {height}">
-    <title>{description.heading()}</title>
-    {style}{marks}</svg>
-
-    """
-  page.xml()
+  svg.document(description.heading(), width, height, marks)
 }
 
 fn frame(width: F64, height: F64) -> Html {
@@ -45,6 +61,8 @@ fn frame(width: F64, height: F64) -> Html {
 
 // The boundary is an open line, which ends wherever the last call does.
 fn parcel(view: View) -> Html {
+  claim svg.has(result, svg.line("boundary", view.corners))
+
   var marks = svg.polygon("parcel", view.corners)
   marks.add(svg.line("boundary", view.corners))
   for i in 1..view.corners.size {
@@ -67,6 +85,11 @@ fn direction_mark(from: Spot, to: Spot) -> Html {
 
 // Most gaps are too short to see, so a ring marks where the last call ends.
 fn gap(view: View, misclosure: Misclosure) -> Html {
+  claim if misclosure is not :zero {
+    svg.has(result, svg.line("gap", [view.end(), view.beginning()]))
+      and svg.has(result, svg.circle("gap-ring", view.end(), 10.0))
+  }
+
   if misclosure is :zero { return "" }
   "{svg.line("gap", [view.end(), view.beginning()])}{svg.circle("gap-ring", view.end(), 10.0)}"
 }

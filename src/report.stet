@@ -10,6 +10,15 @@ pub data Finding { heading: Text, clauses: List<Text>, is_warning: Bool = false 
 pub fn Finding.text(self) -> Text { @clauses.join("; ") }
 
 pub fn findings(description: Deed, walked: Traverse) -> List<Finding> {
+  claim result.size == 4 and result[2].heading == "Misclosure" and result[3].heading == "Area"
+
+  // A gap is always stated, as a warning, and the area says that it depends on closing it.
+  claim if walked.misclosure is not :zero {
+    result[2].is_warning and result[3].clauses.has("assumes a straight line across the gap")
+  }
+
+  claim states(result[2].text(), walked.misclosure, description.unit)
+
   unit = description.unit
   perimeter = description.perimeter()
   calls = description.calls.size.with_noun("call", "calls")
@@ -23,6 +32,16 @@ pub fn findings(description: Deed, walked: Traverse) -> List<Finding> {
     },
     area_finding(walked, unit),
   ]
+}
+
+// Whether these words give a misclosure's own length and bearing, or as much as is known of it.
+pub spec fn states(words: Str, misclosure: Misclosure, unit: Unit) -> Bool {
+  match misclosure {
+    :zero => words.starts_with("none")
+    :faint => words.starts_with("above zero")
+    :measured(gap) => words.starts_with(gap_text(gap.length, unit))
+      and words.ends_with("{bearing.text(gap.bearing)} back to the beginning")
+  }
 }
 
 fn basis_clauses(basis: Basis?) -> List<Text> {
