@@ -37,6 +37,16 @@ pub data Position { center: Spot, style: Style, leader: (Spot, Spot)? = none }
 
 pub data Label { call: Call, angle: Angle, position: Position }
 
+// Whether this is the call's label, upright and along its line once that's turned to the basis.
+pub spec fn Label.is_for(self, call: Call, north: Bearing) -> Bool {
+  line = (call.bearing + north) % 1_296_000
+  @call == call
+    and -90 < @angle <= 90
+    and (reads_toward(@angle, line)
+      or reads_toward(@angle, line - 648_000)
+      or reads_toward(@angle, line + 648_000))
+}
+
 // Returns the width and height of a call's label. The viewer chooses the font, so these are
 // estimates that err on the large side.
 pub fn Style.extent(self, call: Call, unit: Unit) -> Vec2<F64> {
@@ -50,6 +60,13 @@ pub fn Style.extent(self, call: Call, unit: Unit) -> Vec2<F64> {
 }
 
 pub fn Label.draw(self, unit: Unit) -> Html {
+  // It's written at its own place and angle, with its call's bearing and distance.
+  spec place = svg.escaped(svg.pair(@position.center)).text()
+  claim result.text()
+    .contains("<text class='label' transform='translate({place}) rotate({@angle})'")
+  claim svg.has(result, svg.escaped(bearing.text(@call.bearing)))
+  claim svg.has(result, svg.escaped(unit.length_text(@call.distance)))
+
   (direction, distance) = (bearing.text(@call.bearing), unit.length_text(@call.distance))
   words: Html = if @position.style.is_stacked {
     "<tspan x='0' y='-0.2em'>{direction}</tspan><tspan x='0' y='0.9em'>{distance}</tspan>"
@@ -63,6 +80,5 @@ pub fn Label.draw(self, unit: Unit) -> Html {
     ""
   }
 
-  turn = "translate({svg.pair(@position.center)}) rotate({@angle})"
-  "{leader}<text class='label' transform='{turn}' font-size='{@position.style.font_size}'>{words}</text>\n"
+  "{leader}<text class='label' transform='translate({svg.pair(@position.center)}) rotate({@angle})' font-size='{@position.style.font_size}'>{words}</text>\n"
 }

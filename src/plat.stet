@@ -1,7 +1,8 @@
 // Draws the whole sheet.
 import markup
 import vectors { vec2 }
-import ./deed { Deed }
+import ./deed { Deed, Unit }
+import ./label { Label }
 import ./layout
 import ./panel
 import ./report { Finding }
@@ -24,7 +25,8 @@ fn view_of(description: Deed, walked: Traverse) -> View {
 }
 
 fn compose(description: Deed, walked: Traverse, findings: [Finding]) -> Html {
-  spec corners = view_of(description, walked).corners
+  spec fitted = view_of(description, walked)
+  spec corners = fitted.corners
   spec end = corners[corners.size - 1]
 
   // The boundary has every corner as it was walked, and a gap is dashed and ringed.
@@ -34,7 +36,17 @@ fn compose(description: Deed, walked: Traverse, findings: [Finding]) -> Html {
       and svg.has(result, svg.circle("gap-ring", end, 10.0))
   }
 
+  // The labels are written once each, in order, and are turned to the deed's own basis.
+  spec placed = layout.place_labels(description, fitted, layout.place_beginning_tag(fitted))
+  claim placed.size == description.calls.size
+  claim every i, call in description.calls {
+    placed[i].is_for(call, description.basis?.north else 0)
+  }
+
+  claim svg.has(result, written(placed, description.unit))
+
   view = view_of(description, walked)
+  tag = layout.place_beginning_tag(view)
   side_panel = panel.draw(description, view, walked.misclosure, findings)
 
   // A long title makes the sheet taller, so that it can't push the findings off the page.
@@ -45,7 +57,8 @@ fn compose(description: Deed, walked: Traverse, findings: [Finding]) -> Html {
     frame(width, height),
     parcel(view),
     gap(view, walked.misclosure),
-    labels(description, view),
+    svg.text("beginning-tag", tag.center + vec2(0.0, 4.5), "P.O.B."),
+    written(layout.place_labels(description, view, tag), description.unit),
     side_panel.marks,
   ]
   svg.document(description.heading(), width, height, marks)
@@ -94,12 +107,10 @@ fn gap(view: View, misclosure: Misclosure) -> Html {
   "{svg.line("gap", [view.end(), view.beginning()])}{svg.circle("gap-ring", view.end(), 10.0)}"
 }
 
-fn labels(description: Deed, view: View) -> Html {
-  tag = layout.place_beginning_tag(view)
-  var marks = svg.text("beginning-tag", tag.center + vec2(0.0, 4.5), "P.O.B.")
-  for label in layout.place_labels(description, view, tag) {
-    marks.add(label.draw(description.unit))
-  }
+fn written(labels: [Label], unit: Unit) -> Html {
+  claim result.text().bytes == labels.flat_map(each => each.draw(unit).text().bytes)
 
+  var marks: Html = ""
+  for each in labels { marks.add(each.draw(unit)) }
   marks
 }

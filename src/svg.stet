@@ -8,6 +8,9 @@ pub fn pair(spot: Spot) -> Text { "{number(spot.x)},{number(spot.y)}" }
 
 pub fn points(spots: [Spot]) -> Text { spots.map(spot => pair(spot)).join(" ") }
 
+// Returns words as they appear in markup, for claims to look for.
+pub fn escaped(words: Str) -> Html { "{words}" }
+
 // A line's class chooses its look from the plat's style sheet.
 pub fn line(class: Str, spots: [Spot]) -> Html {
   claim if class == "gap" { result.text().starts_with("<polyline class='gap' points='") }
