@@ -29,11 +29,22 @@ spec fn reads_toward(angle: Angle, seconds: Int) -> Bool {
   -3600 < (angle.units + 900_000) * 3600 - seconds * 10_000 < 3600
 }
 
+pub type FontSize = F64 where 0.0 < it <= 13.0
+
 // A stacked label has its bearing above its distance, which suits a shorter line.
-pub data Style { font_size: F64, is_stacked: Bool }
+pub data Style { font_size: FontSize, is_stacked: Bool }
 
 // A label that stands away from its line has a leader back to it.
 pub data Position { center: Spot, style: Style, leader: (Spot, Spot)? = none }
+
+// Whether a label is centered on the map, and either has a leader from the middle of its own line,
+// or is centered within 20 pixels of that, both across and down the sheet.
+pub spec fn Position.is_tied_to(self, middle: Spot) -> Bool {
+  20.0 <= @center.x <= 830.0 and 20.0 <= @center.y <= 830.0 and match @leader {
+    some((start, _)) => identical(start, middle)
+    none => (@center.x - middle.x).abs() <= 20.0 and (@center.y - middle.y).abs() <= 20.0
+  }
+}
 
 pub data Label { call: Call, angle: Angle, position: Position }
 
@@ -66,6 +77,7 @@ pub fn Label.draw(self, unit: Unit) -> Html {
     .contains("<text class='label' transform='translate({place}) rotate({@angle})'")
   claim svg.has(result, svg.escaped(bearing.text(@call.bearing)))
   claim svg.has(result, svg.escaped(unit.length_text(@call.distance)))
+  claim if @position.leader is some((from, to)) { svg.has(result, svg.line("leader", [from, to])) }
 
   (direction, distance) = (bearing.text(@call.bearing), unit.length_text(@call.distance))
   words: Html = if @position.style.is_stacked {

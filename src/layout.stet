@@ -3,13 +3,13 @@
 import vectors { vec2 }
 import ./bearing { quarter_turn }
 import ./deed { Call, Deed, Unit }
-import ./label { Label, Position, Style }
+import ./label { FontSize, Label, Position, Style }
 import ./occupancy { Block, Occupancy }
-import ./sheet { Spot, View }
+import ./sheet { Spot, Step, View }
 import ./traverse
 
 // The smallest sizes can only be read by zooming in, which is still better than overlapping.
-const font_sizes = [13.0, 11.0, 9.0, 8.0, 7.0, 6.0, 5.0, 4.0, 3.0]
+const font_sizes: [FontSize; 9] = [13.0, 11.0, 9.0, 8.0, 7.0, 6.0, 5.0, 4.0, 3.0]
 const smallest_font = font_sizes[font_sizes.size - 1]
 
 // How often to start over before shrinking the font, if no more than `few` labels found no room.
@@ -50,12 +50,16 @@ pub fn place_beginning_tag(view: View) -> Block {
 }
 
 pub fn place_labels(description: Deed, view: View, beginning_tag: Block) -> List<Label> {
+  require view.corners.size == description.calls.size + 1
+
   // Each call has exactly one label, which is upright and runs along its line.
   claim result.size == description.calls.size
   claim every i, placed in result {
     placed.call == description.calls[i]
       and placed.angle == label.upright_angle(bearing.turned(placed.call.bearing, view.north))
   }
+
+  claim every i, placed in result { placed.position.is_tied_to(view.middle(i)) }
 
   var inked = inked_by_parcel(view)
   inked.add(beginning_tag)
@@ -70,15 +74,20 @@ pub fn place_labels(description: Deed, view: View, beginning_tag: Block) -> List
 }
 
 // A call as it lies on the sheet. `along` and `outward` have a length of 1.
-type Line { call: Call, middle: Spot, length: F64, along: Spot, outward: Spot }
+type Line { call: Call, middle: Spot, length: F64, along: Step, outward: Step }
+  claim sheet.is_inside(@middle, 100.0)
 
 fn lines_of(calls: [Call], view: View) -> List<Line> {
+  require view.corners.size == calls.size + 1
+  claim result.size == calls.size
+  claim every i, line in result { identical(line.middle, view.middle(i)) }
+
   // The sheet's y runs down, so an area above zero means a clockwise walk, whose outside is on its
   // left.
   turn = if traverse.signed_area(view.corners) > 0.0 { -quarter_turn } else { quarter_turn }
   List.filled_by(calls.size, i => Line {
     call: calls[i],
-    middle: view.corners[i].mix(view.corners[i + 1], 0.5),
+    middle: view.middle(i),
     length: (view.corners[i + 1] - view.corners[i]).length(),
     along: view.heading(calls[i].bearing),
     outward: view.heading(bearing.turned(calls[i].bearing, turn)),
@@ -95,8 +104,13 @@ fn inked_by_parcel(view: View) -> Occupancy {
 // Uses the largest font that leaves the fewest labels without room. Those go beside their lines
 // anyway.
 fn arrange(lines: [Line], unit: Unit, inked: Occupancy) -> List<Position> {
+  claim result.size == lines.size
+  claim every i, position in result { position.is_tied_to(lines[i].middle) }
+
   var found = List<Position?>(), most_placed = -1
   for font_size in font_sizes {
+    invariant are_tied(found, lines)
+
     attempt = find_positions(lines, unit, font_size, copy inked)
     placed = attempt.count(position => position is not none)
     if placed > most_placed { (found, most_placed) = (attempt, placed) }
@@ -116,8 +130,12 @@ fn find_positions(
   min_font_size: F64,
   take inked: Occupancy,
 ) -> List<Position?> {
+  claim result.size == lines.size and are_tied(result, lines)
+
   var positions = List<Position?>()
-  for line in lines {
+  for at, line in lines {
+    invariant positions.size == at and are_tied(positions, lines)
+
     positions.push(line.place_beside(unit, min_font_size, edit inked))
   }
 
@@ -125,8 +143,12 @@ fn find_positions(
   var waiting = List.filled_by(lines.size, i => i).filter(i => positions[i] is none)
   var with_leaders = Occupancy.new()
   for _ in 0..=retries {
+    invariant are_tied(positions, lines)
+
     with_leaders = copy inked
     for i in waiting {
+      invariant are_tied(positions, lines)
+
       positions[i] = lines[i].place_with_leader(unit, min_font_size, edit with_leaders)
     }
 
@@ -137,6 +159,8 @@ fn find_positions(
   // With no smaller font to try, a leader that crosses other marks is better than an overlap.
   if min_font_size == smallest_font {
     for i in waiting.filter(i => positions[i] is none) {
+      invariant are_tied(positions, lines)
+
       positions[i] =
         lines[i].place_with_leader(unit, min_font_size, edit with_leaders, may_cross: true)
     }
@@ -145,8 +169,17 @@ fn find_positions(
   positions
 }
 
+spec fn are_tied(positions: [Position?], lines: [Line]) -> Bool {
+  positions.size <= lines.size and every i, found in positions {
+    if found is some(position) { position.is_tied_to(lines[i].middle) }
+  }
+}
+
 // Returns the space that a label takes beside the line. `side` is 1 outside and -1 inside.
 fn Line.block(self, style: Style, unit: Unit, side: F64) -> Block {
+  require side.abs() <= 1.0
+  claim Position { center: result.center, style }.is_tied_to(@middle)
+
   extent = style.extent(@call, unit)
   center = @middle + @outward * (side * (clearance + extent.y / 2.0))
   Block { center, along: @along, width: extent.x, height: extent.y }
@@ -165,6 +198,8 @@ fn Line.lane(self, block: Block, side: F64) -> Block {
 }
 
 fn Line.place_beside(self, unit: Unit, min_font_size: F64, edit inked: Occupancy) -> Position? {
+  claim if result is some(position) { position.is_tied_to(@middle) }
+
   for font_size in font_sizes.filter(size => size >= min_font_size) {
     for (side, is_stacked) in [(1.0, false), (1.0, true), (-1.0, false), (-1.0, true)] {
       style = Style { font_size, is_stacked }
@@ -186,6 +221,8 @@ fn Line.place_with_leader(
   edit inked: Occupancy,
   may_cross: Bool = false,
 ) -> Position? {
+  claim if result is some(position) { position.is_tied_to(@middle) }
+
   style = Style { font_size, is_stacked: true }
   on_line = Block { ..@block(style, unit, 1.0), center: @middle }
 

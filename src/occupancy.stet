@@ -58,6 +58,9 @@ pub fn Occupancy.add_line(edit self, from: Spot, to: Spot) {
 }
 
 pub fn Occupancy.has_room_for(self, block: Block) -> Bool {
+  claim if result { sheet.is_inside(block.center, 20.0) }
+
+  if not sheet.is_inside(block.center, edge) { return false }
   rows = step_count(block.height)
   for i in 0..=rows {
     (from, to) = block.row(F64(i) / F64(rows))

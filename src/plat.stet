@@ -36,11 +36,16 @@ fn compose(description: Deed, walked: Traverse, findings: [Finding]) -> Html {
       and svg.has(result, svg.circle("gap-ring", end, 10.0))
   }
 
-  // The labels are written once each, in order, and are turned to the deed's own basis.
+  // The labels are written once each, in order. Each is turned to the deed's own basis, and tied to
+  // the middle of its own line.
   spec placed = layout.place_labels(description, fitted, layout.place_beginning_tag(fitted))
   claim placed.size == description.calls.size
   claim every i, call in description.calls {
     placed[i].is_for(call, description.basis?.north else 0)
+  }
+
+  claim every i, each in placed {
+    each.position.is_tied_to(corners[i].mix(corners[i + 1], 0.5))
   }
 
   claim svg.has(result, written(placed, description.unit))

@@ -16,7 +16,17 @@ pub const panel_width = 290.0
 const parcel_margin = 110.0
 
 // `north` is the way that the deed's north points, clockwise from the top of the sheet.
+// The parcel keeps to its margin, give or take rounding, and the claims on labels rely on that.
 pub data View { north: Bearing, pixels_per_unit: F64, corners: List<Spot> }
+  where corners.all(corner => is_inside(corner, parcel_margin - 1.0))
+
+// Whether a spot is on the map, and at least this far from its edges.
+pub fn is_inside(spot: Spot, margin: F64) -> Bool {
+  margin <= spot.x <= map_side - margin and margin <= spot.y <= map_side - margin
+}
+
+// A step of one pixel.
+pub type Step = Spot where it.x.abs() <= 1.0 and it.y.abs() <= 1.0
 
 // Turns the corners to the basis, and then scales and centers them to fill the map.
 pub fn View.fit(corners: [Point], north: Bearing) -> View {
@@ -36,10 +46,11 @@ pub fn View.fit(corners: [Point], north: Bearing) -> View {
 }
 
 // Returns a step of one pixel along one of the deed's bearings.
-pub fn View.heading(self, direction: Bearing) -> Spot {
+pub fn View.heading(self, direction: Bearing) -> Step {
   step = traverse.heading(bearing.turned(direction, @north))
   vec2(step.x, -step.y)
 }
 
 pub fn View.beginning(self) -> Spot { @corners[0] }
 pub fn View.end(self) -> Spot { @corners[@corners.size - 1] }
+pub fn View.middle(self, call: Int) -> Spot { @corners[call].mix(@corners[call + 1], 0.5) }

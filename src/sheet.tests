@@ -27,3 +27,22 @@ test "each call is drawn to scale along its heading, inside the map" (
 
   expect view.corners.all(corner => (corner - vec2(425.0, 425.0)).max_abs_component() < 315.001)
 }
+
+// A View and a Step are checked as they're made, and these show that a real deed passes the checks.
+test "every bearing has a step of one pixel" {
+  view = view_of([Call { bearing: 0, distance: 1 }], 0)
+  var worst = 0.0
+  for way in 0..bearing.full_turn { worst = max(worst, (view.heading(way).length() - 1.0).abs()) }
+  expect worst < 1e-15
+}
+
+test "the shortest and the longest calls fit the map" (way: Bearing, north: Bearing) {
+  calls = [
+    Call { bearing: way, distance: each(0.000001, 4_500_000_000_000) },
+    Call {
+      bearing: bearing.turned(way, each(0, 324_000, 648_000)),
+      distance: each(0.000001, 4_500_000_000_000),
+    },
+  ]
+  expect view_of(calls, north).corners.all(corner => is_inside(corner, 109.999))
+}
