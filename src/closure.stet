@@ -25,10 +25,14 @@ pub fn is_exact(calls: [Call]) -> Bool {
   }
 
   halves = minus_turned_copy(terms, full_turn / 2)
+
+  // After each factor of Q, the Map holds the coefficients that `closes` is defined by.
   prove every way: Bearing { coefficient(halves, way) == after_halves(calls, way) }
   thirds = minus_turned_copy(halves, full_turn / 3)
   prove every way: Bearing { coefficient(thirds, way) == after_thirds(calls, way) }
   fifths = minus_turned_copy(thirds, full_turn / 5)
+
+  // This is P * Q.
   prove every way: Bearing { coefficient(fifths, way) == after_fifths(calls, way) }
   fifths.all((_, amount) => amount == 0)
 }

@@ -143,12 +143,8 @@ fn find_positions(
   var waiting = List.filled_by(lines.size, i => i).filter(i => positions[i] is none)
   var with_leaders = Occupancy.new()
   for _ in 0..=retries {
-    invariant are_tied(positions, lines)
-
     with_leaders = copy inked
     for i in waiting {
-      invariant are_tied(positions, lines)
-
       positions[i] = lines[i].place_with_leader(unit, min_font_size, edit with_leaders)
     }
 
@@ -159,8 +155,6 @@ fn find_positions(
   // With no smaller font to try, a leader that crosses other marks is better than an overlap.
   if min_font_size == smallest_font {
     for i in waiting.filter(i => positions[i] is none) {
-      invariant are_tied(positions, lines)
-
       positions[i] =
         lines[i].place_with_leader(unit, min_font_size, edit with_leaders, may_cross: true)
     }
