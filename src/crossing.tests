@@ -1,5 +1,7 @@
+import random
 import ./bearing { Bearing }
 import ./deed { Call, Deed }
+import ./parcels
 
 fn first_in(source: Str) -> Crossing? { first(traverse.walk(deed.read(source))) }
 
@@ -24,3 +26,38 @@ test "rounding doesn't make a closed or retraced boundary cross" (start: Bearing
 
   expect first(traverse.walk(Deed { calls })) is none
 }
+
+test "an irregular parcel or a creek isn't said to cross itself" (seed: Int) {
+  calls = each(parcels.irregular(seed), parcels.creek(seed, 30))
+  expect first(traverse.walk(Deed { calls })) is none
+}
+
+fn expect_search_agrees(seed: Int) {
+  // Leaving out a call makes a wide gap, which other calls may cross too.
+  var calls = parcels.irregular(seed), rng = random.new(seed)
+  rng.shuffle(edit calls)
+  _ = calls.pop()
+  walked = traverse.walk(Deed { calls })
+  ring = walked.corners + [walked.corners[0]]
+
+  var expected = List<Crossing>()
+  for i in 0..calls.size {
+    for j in i + 2..=calls.size {
+      (a, b, c, d) = (ring[i], ring[i + 1], ring[j], ring[j + 1])
+      (from, to) = ((b - a).cross(c - a), (b - a).cross(d - a))
+      if from * to >= 0.0 or (d - c).cross(a - c) * (d - c).cross(b - c) >= 0.0 { continue }
+
+      loop_area = (c.mix(d, from / (from - to)) - a).cross(d - a).abs() / 2.0
+      if i == 0 and j == calls.size - 1 and loop_area < walked.area / 1000.0 { continue }
+      expected.push(Crossing { earlier: i + 1, later: if j < calls.size { j + 1 } else { none } })
+    }
+  }
+
+  expect first(walked) == expected.first()
+}
+
+test "shuffled calls cross where a search of every pair says" (seed: Int) {
+  expect_search_agrees(seed)
+}
+
+test "a slight overshoot doesn't hide a later crossing" { expect_search_agrees(5566281910583423) }
