@@ -33,8 +33,19 @@ Give `-` as the description to read standard input. The exit code is 0 when a pl
 ## What's proved, and what's tested
 
 Proved, for every run that doesn't panic:
-- Each bearing from 0 to 1,295,999 seconds reads back from its quadrant text as the same number.
-- The layout has exactly one label for each call, which holds that call. Its angle is above -90 and at most 90 degrees, and is within 0.0001 degrees of the call's line once that's turned to the basis. Writing the labels and the lines into the SVG is only tested.
-- A misclosure counts as zero just when a test in whole numbers says that the calls close, whatever the floating-point corners show. That test has no tolerance. It's only tested itself, and src/closure.stet gives the argument for it.
+- **Bearings.** Each bearing from 0 to 1,295,999 seconds reads back from its quadrant text as the same number.
+- **Closure.** A misclosure counts as zero only if the calls can be regrouped into figures that close exactly: lines and their returns, equilateral triangles and regular pentagons. Any calls made of those count as closed. That no others close is a known theorem, which isn't proved here.
+- **A gap is printed and drawn.** For any other calls, a run that succeeds prints a Misclosure line with the measured length and bearing, or with "above zero". The plat that it saves has a line between the boundary's two ends and a ring at the last one, and the area's finding says that it assumes a line across the gap. The measuring, the digits, the red ink and the copy of the report on the plat are only tested.
+- **Labels.** The plat has a run of labels, one for each call and in order, each with that call's bearing and distance. Its written angle is above -90 and at most 90 degrees, and is within 0.0001 degrees of the call's bearing or its reverse, once that's turned to the deed's basis. That the lines are drawn on those bearings, and that no other label is written, are only tested.
+- **Where a label stands.** Its center is on the map. Either it has a leader that starts at the middle of its own line, or its center is within 20 pixels of that middle, both across and down. The leader's other end, the label's full width, and its distance from other lines and labels are only tested.
 
-Only tested: that any other misclosure is printed and drawn, its length and bearing, the area, the warning for crossed lines, the north arrow, the scale bar, keeping labels apart, and reading the description.
+The proofs start from the description as it was read. They end at the SVG's markup, before a library replaces any control characters and writes the file. They take the text of a coordinate or a distance on trust.
+
+Checked on every run, and assumed by the proof of where a label stands: that the parcel's corners are inside the map's margin, and that a direction's step is at most a pixel each way.
+
+Only tested:
+- The corners, the area, and the misclosure's length and bearing are compared with an independent survey to 256 bits (src/model.tests), on irregular, concave parcels and on arbitrary calls.
+- The boundary is read back from the SVG, and measured by its scale bar and north arrow against that survey.
+- Labels are read back too. On irregular parcels, narrow notches and creeks of up to 120 short calls, none overlaps another label or a line by more than a pixel, each leader ends at its own label, and a label with no leader is nearest its own line.
+- The warning for crossed lines is compared with a search of every pair.
+- Reading the description, the enlarged gap and the exit codes have examples.
