@@ -39,7 +39,7 @@ Proved, for every run that doesn't panic:
 - **Labels.** The plat has a run of labels, one for each call and in order, each with that call's bearing and distance. Its written angle is above -90 and at most 90 degrees, and is within 0.0001 degrees of the call's bearing or its reverse, once that's turned to the deed's basis. That the lines are drawn on those bearings, and that no other label is written, are only tested.
 - **Where a label stands.** Its center is on the map. Either it has a leader that starts at the middle of its own line, or its center is within 20 pixels of that middle, both across and down. The leader's other end, the label's full width, and its distance from other lines and labels are only tested.
 
-The proofs start from the description as it was read. They end at the SVG's markup, before a library replaces any control characters and writes the file. They take the text of a coordinate or a distance on trust.
+The proofs start from the description as it was read. They end at the SVG's markup, so replacing any control characters in it and writing the file are only tested. So is the way that coordinates and distances are written out.
 
 Checked on every run, and assumed by the proof of where a label stands: that the parcel's corners are inside the map's margin, and that a direction's step is at most a pixel each way.
 
