@@ -82,3 +82,16 @@ test "an irregular parcel's printed figures are the model's, rounded" (seed: Int
   expect bearing.read(misclosure.clauses[1].trim_suffix(" back to the beginning")) is some(way)
     and expected.seconds_from_gap(way) < 1.0
 }
+
+test "an area that's spoiled at a corner comes with a warning" {
+  lot = "N 0 0 0 E 100\nN 90 0 0 E 100\nS 0 0 0 E 100\nN 90 0 0 W 100"
+  calls = each(
+    // A figure eight, whose lines cross at a corner.
+    "{lot}\nN 90 0 0 W 50\nS 0 0 0 E 50\nN 90 0 0 E 50\nN 0 0 0 E 50",
+    // The same calls, copied twice.
+    "{lot}\n{lot}",
+    // An excepted lot that's walked the same way as the tract, and so is added to it.
+    "{lot}\nN 45 0 0 E 20\nN 0 0 0 E 9\nN 90 0 0 E 9\nS 0 0 0 E 9\nN 90 0 0 W 9\nS 45 0 0 W 20",
+  )
+  expect finding("Area", calls).contains("; unreliable, since ")
+}
