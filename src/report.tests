@@ -1,3 +1,5 @@
+import ./bearing { Bearing }
+import ./grid
 import ./model
 import ./parcels
 
@@ -94,4 +96,28 @@ test "an area that's spoiled at a corner comes with a warning" {
     "{lot}\nN 45 0 0 E 20\nN 0 0 0 E 9\nN 90 0 0 E 9\nS 0 0 0 E 9\nN 90 0 0 W 9\nS 45 0 0 W 20",
   )
   expect finding("Area", calls).contains("; unreliable, since ")
+}
+
+fn area_of_legs(legs: [grid.Leg], north: Bearing) -> Finding {
+  // Without its last call, a boundary is the same but for a gap.
+  calls = grid.calls_of(legs[..legs.size - each(0, 1)], north)
+  findings(Deed { calls }, traverse.walk(Deed { calls }))[3]
+}
+
+test "an area with no warning is that of the land inside the boundary" (seed: Int, north: Bearing) {
+  legs = grid.wander(seed)
+  area = area_of_legs(legs, north)
+  squares = grid.turns_around_squares(legs).size
+  expect area.is_warning or number(area.text().cut(' ').0) == F64(squares * 100)
+}
+
+test "a boundary that only meets itself at corners is warned of just when its area is wrong" (
+  seed: Int,
+  north: Bearing,
+) {
+  legs = grid.by_single_squares(grid.wander(seed))
+  area = area_of_legs(legs, north)
+  turns = grid.turns_around_squares(legs)
+  expect area.is_warning == (turns.sum().abs() != turns.size)
+  expect area.text().contains("; unreliable, since ") == area.is_warning
 }
