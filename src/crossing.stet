@@ -3,6 +3,7 @@
 import vectors { Vec3 }
 import extra/space
 import extra/space/bvh
+import ./enclosure
 import ./traverse { Point, Traverse }
 
 // These count calls from 1. `later` is none for the line across the gap.
@@ -14,6 +15,9 @@ type Segment { from: Point, to: Point }
 // again, so it's let pass if the loop that it makes is under this share of the area.
 const overshoot_share = 0.001
 
+// This share of the perimeter is well above the rounding error in a corner.
+const rounding_share = 1e-12
+
 // Returns the earliest line that another crosses. Lines that only touch or retrace don't count.
 pub fn first(walked: Traverse) -> Crossing? {
   corners = walked.corners
@@ -23,8 +27,7 @@ pub fn first(walked: Traverse) -> Crossing? {
     segments.push(Segment { from: corners[calls], to: corners[0] })
   }
 
-  // This is well above the rounding error in a corner.
-  tolerance = segments.sum(segment => (segment.to - segment.from).length()) * 1e-12
+  tolerance = length_of(corners) * rounding_share
   tree = bvh.new(segments.map(segment => segment.bounds()))
   var nearby = List<Int>()
   for i, segment in segments {
@@ -41,6 +44,26 @@ pub fn first(walked: Traverse) -> Crossing? {
   }
 
   none
+}
+
+// Whether a boundary in which `first` found no crossing goes around some land twice, or backward.
+pub fn miscounts_land(walked: Traverse) -> Bool {
+  perimeter = length_of(walked.corners)
+  tolerance = perimeter * rounding_share
+  enclosure.miscounted_area(without_overshoot(walked, tolerance)) > tolerance * perimeter
+}
+
+fn without_overshoot(walked: Traverse, tolerance: F64) -> List<Point> {
+  corners = walked.corners
+  calls = corners.size - 1
+  leaving = Segment { from: corners[0], to: corners[1] }
+  arriving = Segment { from: corners[calls - 1], to: corners[calls] }
+  point = leaving.crossing(arriving, tolerance) else return corners
+  corners[1..calls] + [point]
+}
+
+fn length_of(corners: [Point]) -> F64 {
+  List.filled_by(corners.size - 1, i => (corners[i + 1] - corners[i]).length()).sum()
 }
 
 fn is_overshoot(walked: Traverse, point: Point) -> Bool {

@@ -45,7 +45,10 @@ pub fn turns_around_squares(legs: [Leg]) -> List<Int> {
   var turns = Map<(Int, Int), Int>(), east = 0, north = 0
   for leg in by_single_squares(legs) {
     step = northward[leg.quarter]
-    for column in -50..east { turns.get_or_insert((column, min(north, north + step)), 0) += step }
+    for column in -50..east {
+      turns.get_or_insert((column, min(north, north + step)), 0) += step
+    }
+
     (east, north) = (east + eastward[leg.quarter], north + step)
   }
 

@@ -73,9 +73,15 @@ fn area_finding(walked: Traverse, unit: Unit) -> Finding {
   var clauses: List<Text> = ["{squares} sq {unit.symbol} ({land} {unit.land_unit})"]
   if walked.misclosure is not :zero { clauses.push("assumes a straight line across the gap") }
 
-  crossed = crossing.first(walked)
-  if crossed is some(lines) { clauses.push("unreliable, since {crossing_text(lines)}") }
-  Finding { heading: "Area", clauses, is_warning: crossed is not none }
+  doubt = doubt_about_area(walked)
+  if doubt is some(reason) { clauses.push("unreliable, since {reason}") }
+  Finding { heading: "Area", clauses, is_warning: doubt is not none }
+}
+
+fn doubt_about_area(walked: Traverse) -> Text? {
+  if crossing.first(walked) is some(lines) { return crossing_text(lines) }
+  if crossing.miscounts_land(walked) { return "the calls go around some land twice or backward" }
+  none
 }
 
 fn crossing_text(lines: Crossing) -> Text {

@@ -121,3 +121,17 @@ test "a boundary that only meets itself at corners is warned of just when its ar
   expect area.is_warning == (turns.sum().abs() != turns.size)
   expect area.text().contains("; unreliable, since ") == area.is_warning
 }
+
+test "an excepted lot that's walked against the tract is subtracted, with no warning" {
+  tract = "N 0 0 0 E 100\nN 90 0 0 E 100\nS 0 0 0 E 100\nN 90 0 0 W 100"
+  excepted = "N 90 0 0 E 9\nN 0 0 0 E 9\nN 90 0 0 W 9\nS 0 0 0 E 9"
+  expect finding("Area", "{tract}\nN 45 0 0 E 20\n{excepted}\nS 45 0 0 W 20")
+    == "9,919.00 sq ft (0.2277 acres)"
+}
+
+test "a slight overshoot neither brings a warning nor hides one" {
+  lot = "N 0 0 0 E 100\nN 90 0 0 E 100\nS 0 0 0 E 99.9\nN 90 0 0 W 100.1"
+  backward = "\nN 0 0 0 E 1\nN 90 0 0 W 1\nS 0 0 0 E 1\nN 90 0 0 E 1\nN 90 0 0 E 100"
+  expect finding("Area", lot).ends_with("across the gap")
+  expect finding("Area", lot.replace("\nN 90 0 0 E 100", backward)).ends_with("twice or backward")
+}
