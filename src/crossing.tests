@@ -61,3 +61,8 @@ test "shuffled calls cross where a search of every pair says" (seed: Int) {
 }
 
 test "a slight overshoot doesn't hide a later crossing" { expect_search_agrees(5566281910583423) }
+
+test "an overshoot that's too small to measure is let pass" {
+  expect first_in("N 0 0 0 E 5280\nN 90 0 0 E 5280\nS 0 0 0 E 5279.99999\nN 90 0 0 W 5280.00001")
+    is none
+}
