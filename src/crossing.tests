@@ -1,6 +1,6 @@
 import random
 import ./bearing { Bearing }
-import ./deed { Call, Deed }
+import ./deed { Call, Deed, Length }
 import ./parcels
 
 fn first_in(source: Str) -> Crossing? { first(traverse.walk(deed.read(source))) }
@@ -65,4 +65,15 @@ test "a slight overshoot doesn't hide a later crossing" { expect_search_agrees(5
 test "an overshoot that's too small to measure is let pass" {
   expect first_in("N 0 0 0 E 5280\nN 90 0 0 E 5280\nS 0 0 0 E 5279.99999\nN 90 0 0 W 5280.00001")
     is none
+}
+
+test "an overshoot of any size up to a foot leaves a square mile's area trusted" (start: Bearing) {
+  (short, over) = (Length.units(10.pow(each(0..=6))), Length.units(10.pow(each(0..=6))))
+  distances: [Length; 4] = [5280, 5280, 5280 - short, 5280 + over]
+  calls = List.filled_by(4, i => {
+    Call { bearing: bearing.turned(start, i * 324_000), distance: distances[i] }
+  })
+
+  walked = traverse.walk(Deed { calls })
+  expect first(walked) is none and not miscounts_land(walked)
 }
