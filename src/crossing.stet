@@ -69,7 +69,7 @@ fn length_of(corners: [Point]) -> F64 {
 fn is_overshoot(walked: Traverse, point: Point) -> Bool {
   corners = walked.corners
   loop_area = traverse.signed_area([point, corners[corners.size - 1], corners[0]]).abs()
-  walked.misclosure is :measured(_) and loop_area < walked.area * overshoot_share
+  loop_area < walked.area * overshoot_share
 }
 
 fn Segment.bounds(self) -> space.Bounds<F64> {
