@@ -56,6 +56,13 @@ test "the description is never overwritten" with scenarios {
   })
 }
 
+test "a description that comes by standard input isn't overwritten" with scenarios {
+  with_tool(() => {
+    expect run_command("- lot", input: lot).exit_code == 2
+    expect read_file("lot") == lot
+  })
+}
+
 test "a plat that can't be saved exits with 3" with scenarios {
   with_tool(() => {
     result = run_command("lot missing/out.svg")
