@@ -1,6 +1,8 @@
 // These tests run the real main on a simulated machine.
 import server/scenarios { CommandResult, read_file, run_command, write_file }
+import ./bearing
 import ./drawing
+import ./parcels
 
 const lot = "N 0 0 0 E 100\nN 90 0 0 E 100\nS 0 0 0 E 96\nN 90 0 0 W 97\n"
 
@@ -60,6 +62,26 @@ test "a description that comes by standard input isn't overwritten" with scenari
   with_tool(() => {
     expect run_command("- lot", input: lot).exit_code == 2
     expect read_file("lot") == lot
+  })
+}
+
+test "no description is overwritten, wherever the calls come from" (seed: Int) with scenarios {
+  kept =
+    parcels.irregular(seed).map(call => "{bearing.text(call.bearing)} {call.distance}\n").join("")
+  with_tool(() => {
+    write_file("kept", kept)
+    result = run_command("{each("kept", "./kept", "lot", "-")} kept", input: each(kept, lot))
+    expect result.exit_code == 2 and result.stdout == ""
+    expect read_file("kept") == kept
+  })
+}
+
+test "any other file is replaced" with scenarios {
+  with_tool(() => {
+    page = drawing.drawn(deed.read(lot))
+    write_file("out.svg", each(concat([page]), [], [u8(0xff)], concat(["# No calls"])))
+    expect run_command("lot out.svg") == CommandResult { stdout: lot_report }
+    expect read_file("out.svg") == page
   })
 }
 
