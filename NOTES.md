@@ -13,6 +13,7 @@
 5. The north arrow points to the deed's north, so a call due north runs the same way as the arrow.
 6. The area is that of the figure that's drawn, or is marked unreliable. It says so when it depends on closing a gap.
 7. A label is on the map, and stands beside its own line or has a leader from it.
+8. A file that reads as a description is never replaced by a plat, wherever the calls came from.
 
 ## Other rules
 - Due east and west are written as N 90°00'00" E and W, and due north and south as N and S 00°00'00" E, however the deed spelled them.

@@ -19,7 +19,7 @@ data Options {
 Options is cli.Cli { deed as "DEED", svg as "SVG" }
 
 // The ways that a run can fail. Each one holds the message for the user.
-type Failure = bad_deed(Text) | same_file | read_failed(Text) | write_failed(Text)
+type Failure = bad_deed(Text) | would_overwrite | read_failed(Text) | write_failed(Text)
 
 fn run(options: Options) {
   // A run that succeeds has saved the plat of the deed that it read, and printed its misclosure.
@@ -43,21 +43,28 @@ fn run(options: Options) {
 
   walked = traverse.walk(description)
   findings = report.findings(description, walked)
-  save(options, plat.draw(description, walked, findings))
+  save(options.svg.path(), plat.draw(description, walked, findings))
   print_findings(findings)
 }
 
-fn save(options: Options, page: Str) {
-  target = options.svg.path()
-  {
-    if options.deed.path() is some(source) and io.is_same_file(source, target) {
-      fail Failure.same_file
-    }
+fn save(target: Path, page: Str) {
+  claim before io.save_or_print(_, _) { holds_description(target) returned false }
 
+  {
+    if holds_description(target) { fail Failure.would_overwrite }
     io.save_or_print(target, add => add(page))
   } catch io.Error(e) {
     fail Failure.write_failed("the plat wasn't saved: {e}")
   }
+}
+
+// This looks at what's in the file, since calls that come by standard input have no path to
+// compare.
+fn holds_description(path: Path) -> Bool {
+  if io.stat(path)?.kind is not some(:file) { return false }
+  contents = io.read(path)
+  _ = deed.read(contents.utf8() else return false) catch _ { return false }
+  true
 }
 
 fn print_findings(findings: [Finding]) {
@@ -76,7 +83,7 @@ fn main() -> u8 {
   run(options) catch failure {
     return match failure {
       :bad_deed(message) => report_error(1, message)
-      :same_file => report_error(2, "the plat would overwrite the description")
+      :would_overwrite => report_error(2, "the plat would overwrite a description")
       :read_failed(message) => report_error(2, message)
       :write_failed(message) => report_error(3, message)
     }

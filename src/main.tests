@@ -53,7 +53,7 @@ test "a deed's own words can't control the terminal" with scenarios {
 test "the description is never overwritten" with scenarios {
   with_tool(() => {
     expect run_command("lot ./lot")
-      == CommandResult { exit_code: 2, stderr: "plat: the plat would overwrite the description\n" }
+      == CommandResult { exit_code: 2, stderr: "plat: the plat would overwrite a description\n" }
     expect read_file("lot") == lot
   })
 }

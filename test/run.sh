@@ -23,6 +23,10 @@ expect_exit 0 "$PROGRAM" open.deed open.svg
 expect_text out 'Misclosure: 50.00 ft'
 expect_text open.svg "class='gap'"
 
+ln -s open.deed link.svg
+expect_exit 2 "$PROGRAM" - link.svg < open.deed
+expect_text open.deed 'N 0 0 0 E 30'
+
 expect_exit 2 "$PROGRAM" missing open.svg
 expect_text err 'no such file or folder'
 
