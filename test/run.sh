@@ -32,3 +32,8 @@ expect_text err 'no such file or folder'
 
 expect_exit 0 "$PROGRAM" --help
 expect_text out usage
+
+# A plat that goes to standard output has that to itself.
+expect_exit 0 "$PROGRAM" open.deed /dev/stdout
+cmp out open.svg
+expect_text err 'Misclosure: 50.00 ft'
