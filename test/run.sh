@@ -33,7 +33,18 @@ expect_text err 'no such file or folder'
 expect_exit 0 "$PROGRAM" --help
 expect_text out usage
 
-# A plat that goes to standard output has that to itself.
-expect_exit 0 "$PROGRAM" open.deed /dev/stdout
+# A plat that goes to standard output has that to itself, by any name, in a file or in a pipe.
+ln -s /dev/stdout stdout.svg
+for name in /dev/stdout /dev/fd/1 stdout.svg; do
+  expect_exit 0 "$PROGRAM" open.deed "$name"
+  cmp out open.svg
+  expect_text err 'Misclosure: 50.00 ft'
+
+  "$PROGRAM" open.deed "$name" 2> err | cmp - open.svg
+  expect_text err 'Misclosure: 50.00 ft'
+done
+
+# Nor is the report lost in a file that the plat replaces.
+expect_exit 0 "$PROGRAM" open.deed out
 cmp out open.svg
 expect_text err 'Misclosure: 50.00 ft'
