@@ -12,7 +12,7 @@ That saves the plat, and prints:
     Misclosure: 0.37 ft (1 in 5,798); N 61°03'56" W back to the beginning
     Area: 322,821.38 sq ft (7.4110 acres); assumes a straight line across the gap
 
-Give `-` as the description to read standard input. The exit code is 0 when a plat is saved, whether or not the calls close, 1 for a mistake in the description, 2 for a wrong command line, a file that can't be read or a plat that would overwrite a description, and 3 if the plat can't be saved.
+Give `-` as the description to read standard input. If the plat goes to standard output, as with `/dev/stdout`, the report goes to standard error. The exit code is 0 when a plat is saved, whether or not the calls close, 1 for a mistake in the description, 2 for a wrong command line, a file that can't be read or a plat that would overwrite a description, and 3 if the plat can't be saved.
 
 ## The description
 

@@ -27,12 +27,16 @@ fn run(options: Options) {
     any deed.read(_) returned description {
       walked = traverse.walk(description)
       findings = report.findings(description, walked)
+      stated = "Misclosure: {printf.replace_control_chars(findings[2].text())}"
       any save(_, page) returned _ { page == plat.draw(description, walked, findings) }
-        and any Console.print(line) returned _ {
-          line == "Misclosure: {printf.replace_control_chars(findings[2].text())}"
-        }
+        and (any Console.print(line) returned _ { line == stated }
+          or any io.print_error(line) returned _ { line == stated })
     }
   }
+
+  // The report keeps to standard output, unless the plat has taken that.
+  claim before io.print_error(_) { is_stdout returned true }
+  claim before Console.print(_) { is_stdout returned false }
 
   input = io.reader_or_stdin(options.deed.path()).read_all() catch e {
     fail Failure.read_failed("{e}")
@@ -43,8 +47,11 @@ fn run(options: Options) {
 
   walked = traverse.walk(description)
   findings = report.findings(description, walked)
+
+  // This has to be asked first, since saving replaces the file.
+  takes_stdout = is_stdout(options.svg.path())
   save(options.svg.path(), plat.draw(description, walked, findings))
-  print_findings(findings)
+  print_findings(findings, takes_stdout)
 }
 
 fn save(target: Path, page: Str) {
@@ -67,9 +74,15 @@ fn holds_description(path: Path) -> Bool {
   true
 }
 
-fn print_findings(findings: [Finding]) {
+// A path that can't be looked at is left for `save` to report.
+fn is_stdout(path: Path) -> Bool {
+  io.is_same_file(path, "/dev/stdout") catch _ { false }
+}
+
+fn print_findings(findings: [Finding], to_stderr: Bool) {
   for finding in findings {
-    Console.print("{finding.heading}: {printf.replace_control_chars(finding.text())}")
+    line = "{finding.heading}: {printf.replace_control_chars(finding.text())}"
+    if to_stderr { io.print_error(line) } else { Console.print(line) }
   }
 }
 
