@@ -51,3 +51,7 @@ test "damaged input is read or refused, and never panics" (position: u8, inserte
   at = Int(position) % source.size
   _ = read("{source[..at]}{inserted}{source[at + 1..]}") catch _ { return }
 }
+
+test "a call that follows a comment and a lone carriage return isn't lost" {
+  expect read("# Tract 2\rN 0 0 0 E 100\nN 90 0 0 E 100\n") fails :bad_line(1, _)
+}
