@@ -1,3 +1,5 @@
+import ./parcels { Steps }
+
 test "a description is read with its title, unit and basis" {
   source = """
     \u{feff}# Book 12, page 40\r
@@ -54,4 +56,25 @@ test "damaged input is read or refused, and never panics" (position: u8, inserte
 
 test "a call that follows a comment and a lone carriage return isn't lost" {
   expect read("# Tract 2\rN 0 0 0 E 100\nN 90 0 0 E 100\n") fails :bad_line(1, _)
+}
+
+// These are all the ways that Unicode has to end a line.
+const line_ends = ["\n", "\r\n", "\r", "\u{b}", "\u{c}", "\u{85}", "\u{2028}", "\u{2029}"]
+
+test "every call that's written is read, or else the description is refused" (
+  steps: Steps,
+  position: u8,
+) {
+  calls = parcels.calls_of(steps)
+  var lines = calls.map(call => "{bearing.text(call.bearing)} {call.distance}\n")
+  line_end = each(line_ends)
+  words = each("", "# Tract 2", "title: Lot 4", "unit: feet", "basis: N 1 0 0 E, magnetic")
+  lines.insert(Int(position) % calls.size, "{words}{line_end}")
+
+  description = read(lines.join("")) catch _ {
+    expect not line_end.ends_with("\n")
+    return
+  }
+
+  expect description.calls == calls
 }
