@@ -27,6 +27,7 @@ Give `-` as the description to read standard input. If the plat goes to standard
     N 70 0 0 W     5.25
 
 - A call is a quadrant bearing and a distance. The bearing has whole degrees, minutes and seconds, in any of the three spellings above. The distance is above 0, with up to 6 decimal places and no commas.
+- Lines end with LF or CR LF. Any other line break inside a line is refused, since it could hide a call.
 - `title`, `unit` and `basis` are optional. The unit is `feet` (the default), `meters`, `chains`, `rods` or `links`.
 - `basis` is the true bearing of the direction that the deed calls north, and then its name if you like. True north is up on the sheet, so the parcel and the arrow turn together, while the labels keep the deed's own bearings.
 
@@ -48,4 +49,5 @@ Only tested:
 - The boundary is read back from the SVG, and measured by its scale bar and north arrow against that survey.
 - Labels are read back too. On irregular parcels, narrow notches and creeks of up to 120 short calls, none overlaps another label or a line by more than a pixel, each leader ends at its own label, and a label with no leader is nearest its own line.
 - The warning for crossed lines is compared with a search of every pair. On boundaries that wander on a grid, an area with no warning is compared with a count of the squares inside.
-- Reading the description, the enlarged gap and the exit codes have examples.
+- Generated descriptions are written out and read back, with every kind of line end.
+- Mistakes in a description, the enlarged gap and the exit codes have examples.

@@ -28,6 +28,7 @@ pub table Problem | message: Str {
   bad_bearing     | `expected a bearing of at most 90°, such as N 45°30'00" E or N 45-30-00 E`
   bad_distance    | "expected a distance above 0 with at most 6 decimal places, such as 210.50"
   bad_unit        | "expected feet, meters, chains, rods or links"
+  bad_line_end    | "expected each line to end with LF or CR LF"
   unknown_field   | "expected title:, unit:, basis: or a call"
   repeated_field  | "an earlier line already gave this"
   too_long        | "the distances add up to more than 9 trillion"
@@ -65,7 +66,11 @@ pub fn read(source: Str) -> Deed {
   Deed { title: draft.title, unit: draft.unit else :feet, basis: draft.basis, calls: draft.calls }
 }
 
+// Some editors end a line at these and some don't, so what follows one may or may not be a call.
+const other_line_ends = ["\r", "\u{b}", "\u{c}", "\u{85}", "\u{2028}", "\u{2029}"]
+
 fn Draft.add_line(edit self, line: Str) {
+  if other_line_ends.any(end => line.contains(end)) { fail Problem.bad_line_end }
   if line.is_empty() or line.starts_with("#") { return }
   (field, some(value)) = line.cut(':') else return @add_call(read_call(line))
 

@@ -55,7 +55,7 @@ test "damaged input is read or refused, and never panics" (position: u8, inserte
 }
 
 test "a call that follows a comment and a lone carriage return isn't lost" {
-  expect read("# Tract 2\rN 0 0 0 E 100\nN 90 0 0 E 100\n") fails :bad_line(1, _)
+  expect read("# Tract 2\rN 0 0 0 E 100\nN 90 0 0 E 100\n") fails :bad_line(1, :bad_line_end)
 }
 
 // These are all the ways that Unicode has to end a line.
