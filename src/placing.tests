@@ -131,3 +131,16 @@ test "the two sides of a narrow notch keep their own labels" (north: Bearing) {
     """)
   expect_legible(labels_of(notched.calls, north))
 }
+
+// Returns how far a spot is from the nearest part of a label.
+fn distance_to(label: Written, spot: Spot) -> F64 {
+  offset = spot - label.center
+  beyond = vec2(label.along.dot(offset).abs(), label.along.cross(offset).abs()) - label.half
+  max(beyond.x, 0.0).hypot(max(beyond.y, 0.0))
+}
+
+test "the gap's ring doesn't strike through the last call's label" {
+  lot = deed.read("N 0 0 0 E 630\nN 90 0 0 E 175\nS 0 0 0 E 630\nN 90 0 0 W 174.9")
+  last = drawing.written_labels(lot)[3]
+  expect distance_to(last, last.line.1) > 10.0
+}
