@@ -144,3 +144,23 @@ test "the gap's ring doesn't strike through the last call's label" {
   last = drawing.written_labels(lot)[3]
   expect distance_to(last, last.line.1) > 10.0
 }
+
+// As with lines, up to a pixel doesn't count.
+fn expect_circles_are_clear(description: Deed) {
+  labels = drawing.written_labels(description)
+  for circle in drawing.drawn(description).lines().filter(row => row.starts_with("<circle ")) {
+    radius = drawing.float(drawing.between(circle, " r='", "'"))
+    center = drawing.circle_center(circle)
+    expect labels.all(label => distance_to(label, center) > radius - 1.0)
+  }
+}
+
+test "no label of an irregular parcel covers a ring or a dot" (seed: Int, north: Bearing) {
+  // Without its last call, a parcel has its ring away from the beginning.
+  calls = parcels.irregular(seed)
+  expect_circles_are_clear(Deed { calls: calls[..calls.size - each(0, 1)], basis: Basis { north } })
+}
+
+test "no label along a creek covers a ring or a dot" (seed: Int, bends: Bends, north: Bearing) {
+  expect_circles_are_clear(Deed { calls: parcels.creek(seed, bends), basis: Basis { north } })
+}
