@@ -17,7 +17,7 @@
 
 ## Other rules
 - Due east and west are written as N 90°00'00" E and W, and due north and south as N and S 00°00'00" E, however the deed spelled them.
-- A label sits beside its line, outside the parcel if there's room, and only where no other line is nearer to it. Lines within 2.5 pixels of each other count as one. A label that doesn't fit stays parallel to its line, moves away on a leader, and shrinks if it must. Only at the smallest size may its leader cross other labels and lines. One that finds no room at all stays beside its line, overlaps others, and is never dropped.
+- A label sits beside its line, outside the parcel if there's room, and only where no other line is nearer to it. Lines within 2.5 pixels of each other count as one. It keeps off the corner dots and the gap's ring, though its leader may pass over them. A label that doesn't fit stays parallel to its line, moves away on a leader, and shrinks if it must. Only at the smallest size may its leader cross other labels and lines. One that finds no room at all stays beside its line, overlaps others, and is never dropped.
 - If two lines cross, the area is marked unreliable, and the first such pair is named. It's also marked unreliable if the boundary goes around some land twice, or around two parts in opposite directions, by way of a corner or a retraced line. A touch or a retraced line that leaves the area right doesn't count, and nor does a last call that overshoots the first by a loop of under a thousandth of the area.
 - A misclosure is zero only if the calls close exactly, so a deed that's as good as whole seconds allow still shows a tiny one. It's printed with at least two significant digits. One under a billionth of the perimeter is reported as above zero and ringed, with no length, bearing or enlargement.
 - The area is good to about 2 parts in 10^15 of the perimeter squared. So its last printed digits can be wrong once the perimeter passes a million units or so.

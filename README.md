@@ -47,7 +47,7 @@ Checked on every run, and assumed by the proof of where a label stands: that the
 Only tested:
 - The corners, the area, and the misclosure's length and bearing are compared with an independent survey to 256 bits (src/model.tests), on irregular, concave parcels and on arbitrary calls.
 - The boundary is read back from the SVG, and measured by its scale bar and north arrow against that survey.
-- Labels are read back too. On irregular parcels, narrow notches and creeks of up to 120 short calls, none overlaps another label or a line by more than a pixel, each leader ends at its own label, and a label with no leader is nearest its own line.
+- Labels are read back too. On irregular parcels, narrow notches and creeks of up to 120 short calls, none overlaps another label, a line, a corner's dot or the gap's ring by more than a pixel, each leader ends at its own label, and a label with no leader is nearest its own line.
 - The warning for crossed lines is compared with a search of every pair. On boundaries that wander on a grid, an area with no warning is compared with a count of the squares inside.
 - Generated descriptions are written out and read back, with every kind of line end.
 - Mistakes in a description, the enlarged gap and the exit codes have examples.

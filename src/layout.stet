@@ -98,6 +98,11 @@ fn inked_by_parcel(view: View) -> Occupancy {
   var inked = Occupancy.new()
   for i in 1..view.corners.size { inked.add_line(view.corners[i - 1], view.corners[i]) }
   inked.add_line(view.end(), view.beginning())
+  for corner in view.corners { inked.add_circle(corner, sheet.corner_radius) }
+  inked.add_circle(view.beginning(), sheet.beginning_radius)
+
+  // Like the line across the gap, the ring is given room even if the calls close.
+  inked.add_circle(view.end(), sheet.ring_radius)
   inked
 }
 

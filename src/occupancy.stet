@@ -34,17 +34,24 @@ fn Block.row(self, fraction: F64) -> (Spot, Spot) {
   (middle - @along * (@width / 2.0), middle + @along * (@width / 2.0))
 }
 
-pub type Occupancy { is_inked: List<Bool> }
+// A leader may pass over a round mark, or a short line inside the gap's ring could have none.
+type Cell = free | round_mark | inked
+
+pub type Occupancy { cells: List<Cell> }
 
 pub fn Occupancy.new() -> Occupancy {
-  Occupancy { is_inked: List.filled(columns * columns, false) }
+  Occupancy { cells: List.filled(columns * columns, Cell.free) }
 }
 
 pub fn Occupancy.has_room_for_line(self, from: Spot, to: Spot) -> Bool {
+  @all_along(from, to, cell => cell is not :inked)
+}
+
+fn Occupancy.all_along(self, from: Spot, to: Spot, allows: fn(Cell) -> Bool) -> Bool {
   steps = step_count((to - from).length())
   for i in 0..=steps {
     cell = cell_at(from.mix(to, F64(i) / F64(steps))) else return false
-    if @is_inked[cell] { return false }
+    if not allows(@cells[cell]) { return false }
   }
 
   true
@@ -53,7 +60,7 @@ pub fn Occupancy.has_room_for_line(self, from: Spot, to: Spot) -> Bool {
 pub fn Occupancy.add_line(edit self, from: Spot, to: Spot) {
   steps = step_count((to - from).length())
   for i in 0..=steps {
-    if cell_at(from.mix(to, F64(i) / F64(steps))) is some(cell) { @is_inked[cell] = true }
+    if cell_at(from.mix(to, F64(i) / F64(steps))) is some(cell) { @cells[cell] = :inked }
   }
 }
 
@@ -64,7 +71,7 @@ pub fn Occupancy.has_room_for(self, block: Block) -> Bool {
   rows = step_count(block.height)
   for i in 0..=rows {
     (from, to) = block.row(F64(i) / F64(rows))
-    if not @has_room_for_line(from, to) { return false }
+    if not @all_along(from, to, cell => cell is :free) { return false }
   }
 
   true
@@ -75,6 +82,20 @@ pub fn Occupancy.add(edit self, block: Block) {
   for i in 0..=rows {
     (from, to) = block.row(F64(i) / F64(rows))
     @add_line(from, to)
+  }
+}
+
+pub fn Occupancy.add_circle(edit self, center: Spot, radius: F64) {
+  outer_radius = radius + 1.0  // This takes in the circle's stroke.
+  reach = step_count(outer_radius)
+  for down in -reach..=reach {
+    for across in -reach..=reach {
+      offset = vec2(F64(across), F64(down)) * sample_step
+      if offset.length() > outer_radius { continue }
+      if cell_at(center + offset) is some(cell) and @cells[cell] is :free {
+        @cells[cell] = :round_mark
+      }
+    }
   }
 }
 

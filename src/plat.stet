@@ -87,8 +87,8 @@ fn parcel(view: View) -> Html {
     marks.add(direction_mark(view.corners[i - 1], view.corners[i]))
   }
 
-  for corner in view.corners[1..] { marks.add(svg.circle("corner", corner, 2.6)) }
-  marks.add(svg.circle("beginning", view.beginning(), 4.5))
+  for corner in view.corners[1..] { marks.add(svg.circle("corner", corner, sheet.corner_radius)) }
+  marks.add(svg.circle("beginning", view.beginning(), sheet.beginning_radius))
   marks
 }
 
@@ -109,7 +109,8 @@ fn gap(view: View, misclosure: Misclosure) -> Html {
   }
 
   if misclosure is :zero { return "" }
-  "{svg.line("gap", [view.end(), view.beginning()])}{svg.circle("gap-ring", view.end(), 10.0)}"
+  ring = svg.circle("gap-ring", view.end(), sheet.ring_radius)
+  "{svg.line("gap", [view.end(), view.beginning()])}{ring}"
 }
 
 fn written(labels: [Label], unit: Unit) -> Html {

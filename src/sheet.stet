@@ -12,6 +12,11 @@ pub const map_side = 850.0
 pub const map_center: Spot = vec2(map_side, map_side) / 2.0
 pub const panel_width = 290.0
 
+// The circles on the map: each corner's dot, the first one's, and the ring at a gap.
+pub const corner_radius = 2.6
+pub const beginning_radius = 4.5
+pub const ring_radius = 10.0
+
 // The parcel leaves this much of the map free on each side, for labels.
 const parcel_margin = 110.0
 
