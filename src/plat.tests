@@ -96,6 +96,14 @@ test "a long title doesn't push the findings off the sheet" {
   expect elements(page, "finding").all(line => float(between(line, " y='", "'")) < height - border)
 }
 
+test "a title with a long number isn't cut off at the sheet's edge" {
+  // A digit is half an em wide, so this is 304 pixels, and the sheet ends after 270.
+  number = "20190001234567890012345678900001"
+  page = drawn(deed.read("title: Instrument {number}\n{square}"))
+  expect not elements(page, "title").any(row => row.contains(number))
+  expect drawing.words_of(page, "title").replace(" ", "") == "Instrument{number}"
+}
+
 fn way(from: Spot, to: Spot) -> Spot { (to - from).normalize() else panic("they're the same spot") }
 
 test "the north arrow and a call due north both point along the basis" (north: Bearing) {
