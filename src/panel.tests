@@ -1,0 +1,42 @@
+import ./deed { Basis, Call }
+import ./drawing
+
+// These are the widths of Times Bold and of Helvetica, whichever is wider, in thousandths of an em.
+table Glyph | text: Str | width: Int {
+  space     | " "       | 278
+  comma     | ","       | 278
+  dash      | "-"       | 333
+  digit     | "8"       | 556
+  at_sign   | "@"       | 1015
+  percent   | "%"       | 1000
+  capital_h | "H"       | 778
+  capital_m | "M"       | 944
+  capital_w | "W"       | 1000
+  small_e   | "e"       | 556
+  small_i   | "i"       | 278
+  small_m   | "m"       | 833
+  small_t   | "t"       | 333
+  small_w   | "w"       | 722
+  ideograph | "地"      | 1000
+}
+
+fn ems(row: Str) -> F64 {
+  F64(Glyph.all.sum(glyph => row.count(glyph.text) * glyph.width)) / 1000.0
+}
+
+test "a title and a basis are written in full, on the sheet" (runs: List<(Glyph, u8)>) {
+  words = runs.first_items(20).map(((glyph, times)) => glyph.text.repeat(times % 64)).join("")
+  page = drawing.drawn(Deed {
+    title: words,
+    basis: Basis { north: 0, name: words },
+    calls: [Call { bearing: 0, distance: 1 }],
+  })
+
+  sheet_width = drawing.float(drawing.between(page, `width="`, `"`))
+  (class, font_size) = each(("title", 19.0), ("finding", 13.0))
+  expect drawing.words_of(page, class).replace(" ", "").starts_with(words.replace(" ", ""))
+  for row in drawing.elements(page, class) {
+    start = drawing.float(drawing.between(row, " x='", "'"))
+    expect start + ems(drawing.between(row, ">", "<")) * font_size <= sheet_width
+  }
+}
