@@ -50,4 +50,5 @@ Only tested:
 - Labels are read back too. On irregular parcels, narrow notches and creeks of up to 120 short calls, none overlaps another label, a line, a corner's dot or the gap's ring by more than a pixel, each leader ends at its own label, and a label with no leader is nearest its own line.
 - The warning for crossed lines is compared with a search of every pair. On boundaries that wander on a grid, an area with no warning is compared with a count of the squares inside.
 - Generated descriptions are written out and read back, with every kind of line end.
+- Generated titles and bases are written in full, and measured to end on the sheet.
 - Mistakes in a description, the enlarged gap and the exit codes have examples.

@@ -2,7 +2,7 @@
 import markup
 import unicode
 import vectors { vec2 }
-import unicode/wrapping
+import extra/ucd/breaks
 import ./deed { Deed }
 import ./detail
 import ./legend
@@ -49,9 +49,9 @@ fn Panel.add_heading(edit self, heading: Str) {
 }
 
 fn Panel.add_paragraph(edit self, class: Str, font_size: F64, words: Str) {
-  for line in wrapping.at_spaces(words, width, part => text_width(part) * font_size) {
+  for row in breaks.wrap_with_measure(words, width, part => text_width(part) * font_size) {
     @bottom += font_size * 1.35
-    @marks.add(svg.text(class, vec2(left, @bottom), line))
+    @marks.add(svg.text(class, vec2(left, @bottom), row.to_text()))
   }
 }
 
@@ -59,5 +59,9 @@ fn Panel.add_paragraph(edit self, class: Str, font_size: F64, words: Str) {
 fn text_width(words: Str) -> F64 {
   capitals = words.bytes.count(byte => byte is 'A'..='Z')
   narrow = words.bytes.count(byte => byte is ' ' | '.' | ',' | '\'' | 'i' | 'l' | 't')
-  F64(unicode.display_width(words)) * 0.56 + F64(capitals) * 0.22 - F64(narrow) * 0.26
+  wide = words.bytes.count(byte => byte is 'M' | 'W' | 'm' | 'w' | '@' | '%')
+  F64(unicode.display_width(words)) * 0.56
+    + F64(capitals) * 0.22
+    + F64(wide) * 0.35
+    - F64(narrow) * 0.26
 }
