@@ -40,6 +40,18 @@ fn Quadrant.bearing(self) -> Bearing {
 
 // Writes a bearing such as N 05°30'00" E.
 pub fn text(bearing: Bearing) -> Text {
+  // Reading back isn't enough, since `read` could share a mistake, such as east for west.
+  claim result.size == 14
+  claim result[0] == if 324_000 < bearing < 972_000 { 'S' } else { 'N' }
+  claim result[13] == if bearing <= 648_000 { 'E' } else { 'W' }
+  spec from_meridian = min(bearing % 648_000, 648_000 - bearing % 648_000)
+  claim spells(
+    result.bytes[2..12],
+    from_meridian / 3600,
+    from_meridian / 60 % 60,
+    from_meridian % 60,
+  )
+
   quadrant = Quadrant.of(bearing)
   pole = if quadrant.is_north { "N" } else { "S" }
   side = if quadrant.is_east { "E" } else { "W" }

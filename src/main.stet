@@ -56,6 +56,7 @@ fn run(options: Options) {
 
 fn save(target: Path, page: Str) {
   claim before io.save_or_print(_, _) { holds_description(target) returned false }
+  claim if succeeds { io.save_or_print(out: some(target)) returned _ }
 
   {
     if holds_description(target) { fail Failure.would_overwrite }

@@ -14,6 +14,13 @@ pub fn escaped(words: Str) -> Html { "{words}" }
 // A line's class chooses its look from the plat's style sheet.
 pub fn line(class: Str, spots: [Spot]) -> Html {
   claim if class == "gap" { result.text().starts_with("<polyline class='gap' points='") }
+  claim if class == "boundary" {
+    result.text().starts_with("<polyline class='boundary' points='")
+  }
+
+  claim if class == "leader" {
+    result.text().starts_with("<polyline class='leader' points='")
+  }
 
   "<polyline class='{class}' points='{points(spots)}'/>\n"
 }
