@@ -12,7 +12,7 @@ That saves the plat, and prints:
     Misclosure: 0.37 ft (1 in 5,798); N 61°03'56" W back to the beginning
     Area: 322,821.38 sq ft (7.4110 acres); assumes a straight line across the gap
 
-Give `-` as the description to read standard input. If the plat goes to standard output, as with `/dev/stdout`, the report goes to standard error. The exit code is 0 when a plat is saved, whether or not the calls close, 1 for a mistake in the description, 2 for a wrong command line, a file that can't be read or a plat that would overwrite a description, and 3 if the plat can't be saved.
+Give `-` as the description to read standard input. If the plat goes to standard output, as with `/dev/stdout`, the report goes to standard error. The exit code is 0 when a plat is saved, whether or not the calls close, 1 for a mistake in the description, 2 for a wrong command line, a file that can't be read or a plat that would overwrite a description, 3 if the plat can't be saved, and 101 if it's saved but the report can't be written.
 
 ## The description
 
@@ -34,17 +34,19 @@ Give `-` as the description to read standard input. If the plat goes to standard
 ## What's proved, and what's tested
 
 Proved, for every run that doesn't panic:
-- **Bearings.** Each bearing from 0 to 1,295,999 seconds reads back from its quadrant text as the same number.
-- **Closure.** A misclosure counts as zero only if the calls can be regrouped into figures that close exactly: lines and their returns, equilateral triangles and regular pentagons. Any calls made of those count as closed. That no others close is a known theorem, which isn't proved here.
-- **A gap is printed and drawn.** For any other calls, a run that succeeds prints a Misclosure line with the measured length and bearing, or with "above zero". The plat that it saves has a line between the boundary's two ends and a ring at the last one, and the area's finding says that it assumes a line across the gap. The measuring, the digits, the red ink and the copy of the report on the plat are only tested.
+- **Bearings.** Each bearing from 0 to 1,295,999 seconds is written with its own quadrant and angle, and reads back from that text as the same number.
+- **Closure.** A misclosure counts as zero only if the calls, taken six times over, are a sum or difference of figures that close exactly: lines and their returns, equilateral triangles and regular pentagons. Any calls made of those count as closed. That no others close is a known theorem, which isn't proved here.
+- **A gap is printed and drawn.** For any other calls, a run that succeeds prints a Misclosure line with the measured length and bearing, or with "above zero". The plat that it saves has a line between the boundary's two ends and a ring at the last one, and the area's finding says that it assumes a line across the gap. That those ends are where the calls lead, and so are apart, is only tested. So are the measuring, the digits, the red ink and the copy of the report on the plat.
 - **Labels.** The plat has a run of labels, one for each call and in order, each with that call's bearing and distance. Its written angle is above -90 and at most 90 degrees, and is within 0.0001 degrees of the call's bearing or its reverse, once that's turned to the deed's basis. That the lines are drawn on those bearings, and that no other label is written, are only tested.
 - **Where a label stands.** Its center is on the map. Either it has a leader that starts at the middle of its own line, or its center is within 20 pixels of that middle, both across and down. The leader's other end, the label's full width, and its distance from other lines and labels are only tested.
+- **Saving.** The plat is saved only after a check that its file holds no description. The check itself is only tested.
 
 The proofs start from the description as it was read. They end at the SVG's markup, so replacing any control characters in it and writing the file are only tested. So is the way that coordinates and distances are written out.
 
 Checked on every run, and assumed by the proof of where a label stands: that the parcel's corners are inside the map's margin, and that a direction's step is at most a pixel each way.
 
 Only tested:
+- The north arrow is read back from the SVG, and compared with the basis on generated bearings.
 - The corners, the area, and the misclosure's length and bearing are compared with an independent survey to 256 bits (src/model.tests), on irregular, concave parcels and on arbitrary calls.
 - The boundary is read back from the SVG, and measured by its scale bar and north arrow against that survey.
 - Labels are read back too. On irregular parcels, narrow notches and creeks of up to 120 short calls, none overlaps another label, a line, a corner's dot or the gap's ring by more than a pixel, each leader ends at its own label, and a label with no leader is nearest its own line.
