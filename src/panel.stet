@@ -2,7 +2,7 @@
 import markup
 import unicode
 import vectors { vec2 }
-import extra/ucd/breaks
+import unicode/wrapping
 import ./deed { Deed }
 import ./detail
 import ./legend
@@ -49,10 +49,31 @@ fn Panel.add_heading(edit self, heading: Str) {
 }
 
 fn Panel.add_paragraph(edit self, class: Str, font_size: F64, words: Str) {
-  for row in breaks.wrap_with_measure(words, width, part => text_width(part) * font_size) {
+  for row in rows_of(words, width / font_size) {
     @bottom += font_size * 1.35
-    @marks.add(svg.text(class, vec2(left, @bottom), row.to_text()))
+    @marks.add(svg.text(class, vec2(left, @bottom), row))
   }
+}
+
+// Breaks at spaces, and inside a word only if it's wider than a whole row.
+fn rows_of(words: Str, max_ems: F64) -> List<Text> {
+  var rows = List<Text>()
+  for line in wrapping.at_spaces(words, max_ems, part => text_width(part)) {
+    var row = "", ems = 0.0
+    for character in unicode.graphemes(line) {
+      if ems + text_width(character) > max_ems {
+        rows.push(row)
+        (row, ems) = ("", 0.0)
+      }
+
+      row.add(character)
+      ems += text_width(character)
+    }
+
+    rows.push(row)
+  }
+
+  rows
 }
 
 // The viewer chooses the font, so this is an estimate, in ems, that errs on the wide side.
