@@ -29,6 +29,8 @@ pub fn is_exact(calls: [Call]) -> Bool {
   // After each factor of Q, the Map holds the coefficients that `closes` is defined by.
   prove every way: Bearing { coefficient(halves, way) == after_halves(calls, way) }
   thirds = minus_turned_copy(halves, full_turn / 3)
+
+  // Every line with its return has now dropped out, and so has every triangle.
   prove every way: Bearing { coefficient(thirds, way) == after_thirds(calls, way) }
   fifths = minus_turned_copy(thirds, full_turn / 5)
 
