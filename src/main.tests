@@ -76,6 +76,25 @@ test "no description is overwritten, wherever the calls come from" (seed: Int) w
   })
 }
 
+const square = "N 0 0 0 E 100\nN 90 0 0 E 100\nS 0 0 0 E 100\nN 90 0 0 W 100\n"
+
+test "a half-typed description and a file of notes aren't overwritten" with scenarios {
+  half_typed = "title: Half typed\nN 0 0 0 E 660\nN 90 0 0 E 1,320.0O\n"
+  notes = "Ask the county for Deed Book 41.\nThe old plat began <svg and was lost.\n"
+  with_tool(() => {
+    (source, kept) = each(("a.deed", half_typed), ("-", notes))
+    write_file("a.deed", square)
+    write_file("b.deed", kept)
+    result = run_command("{source} b.deed", input: square)
+    expect result.exit_code == 2 and result.stdout == "" and result.stderr.contains("overwrite")
+    expect read_file("b.deed") == kept
+
+    write_file("b.deed", half_typed)
+    again = run_command("b.deed b.svg")
+    expect again.exit_code == 1 and again.stdout == "" and again.stderr.contains("line 3")
+  })
+}
+
 test "any other file is replaced" with scenarios {
   with_tool(() => {
     page = drawing.drawn(deed.read(lot))
