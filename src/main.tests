@@ -95,6 +95,22 @@ test "a half-typed description and a file of notes aren't overwritten" with scen
   })
 }
 
+test "a file is replaced just if it's empty or begins with <svg" (rest: List<u8>) with scenarios {
+  start = each("", "<sv", "<svg", "<SVG", " <svg", "\u{feff}<svg", "<?xml?>\n<svg", lot)
+  contents = concat([start, rest])
+  with_tool(() => {
+    write_file("out", contents)
+    result = run_command("lot out")
+    if contents.is_empty() or contents.starts_with("<svg") {
+      expect result == CommandResult { stdout: lot_report }
+      expect read_file("out") == drawing.drawn(deed.read(lot))
+    } else {
+      expect result.exit_code == 2 and result.stdout == "" and result.stderr.contains("overwrite")
+      expect scenarios.read_file_bytes("out") == contents
+    }
+  })
+}
+
 test "any other file is replaced" with scenarios {
   with_tool(() => {
     page = drawing.drawn(deed.read(lot))
