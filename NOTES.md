@@ -15,7 +15,7 @@
 5. The north arrow points to the deed's north, so a call due north runs the same way as the arrow.
 6. The area is that of the figure that's drawn, or is marked unreliable. It says so when it depends on closing a gap.
 7. A label is on the map, and stands beside its own line or has a leader from it.
-8. A file that reads as a description is never replaced by a plat, wherever the calls came from.
+8. A file that isn't empty and doesn't begin with `<svg` is never replaced by a plat.
 
 ## Other rules
 - Due east and west are written as N 90°00'00" E and W, and due north and south as N and S 00°00'00" E, however the deed spelled them.
@@ -27,3 +27,4 @@
 - Without a stated basis, the deed's north is up and true north isn't shown.
 - A distance may have a plus sign or an exponent, so 1e3 is 1,000.
 - A description needs at least one call, and its distances may add up to at most 9 trillion, which is about what their number type holds.
+- A plat sent to `/dev/stdout`, `/dev/stderr` or a link to either goes to that stream, even if the shell has pointed it at a file with something in it. If that file is given by its own name, rule 8 applies.

@@ -12,7 +12,9 @@ That saves the plat, and prints:
     Misclosure: 0.37 ft (1 in 5,798); N 61°03'56" W back to the beginning
     Area: 322,821.38 sq ft (7.4110 acres); assumes a straight line across the gap
 
-Give `-` as the description to read standard input. If the plat goes to standard output, as with `/dev/stdout`, the report goes to standard error. The exit code is 0 when a plat is saved, whether or not the calls close, 1 for a mistake in the description, 2 for a wrong command line, a file that can't be read or a plat that would overwrite a description, 3 if the plat can't be saved, and 101 if it's saved but the report can't be written.
+Give `-` as the description to read standard input. If the plat goes to standard output, as with `/dev/stdout`, the report goes to standard error. The exit code is 0 when a plat is saved, whether or not the calls close, 1 for a mistake in the description, 2 for a wrong command line, a file that can't be read or a file that mustn't be overwritten, 3 if the plat can't be saved, and 101 if it's saved but the report can't be written.
+
+An existing ordinary file is replaced only if it's empty or begins with `<svg`. Any file that begins with `<svg` is taken for an old plat, even a drawing of your own. Any other is left as it was, and no report is printed. The exit code is then 2, or 3 if the file can't be read to find out. Standard output and devices are always written.
 
 ## The description
 
@@ -39,7 +41,7 @@ Proved, for every run that doesn't panic:
 - **A gap is printed and drawn.** For any other calls, a run that succeeds prints a Misclosure line with the measured length and bearing, or with "above zero". The plat that it saves has a line between the boundary's two ends and a ring at the last one, and the area's finding says that it assumes a line across the gap. That those ends are where the calls lead, and so are apart, is only tested. So are the measuring, the digits, the red ink and the copy of the report on the plat.
 - **Labels.** The plat has a run of labels, one for each call and in order, each with that call's bearing and distance. Its written angle is above -90 and at most 90 degrees, and is within 0.0001 degrees of the call's bearing or its reverse, once that's turned to the deed's basis. That the lines are drawn on those bearings, and that no other label is written, are only tested.
 - **Where a label stands.** Its center is on the map. Either it has a leader that starts at the middle of its own line, or its center is within 20 pixels of that middle, both across and down. The leader's other end, the label's full width, and its distance from other lines and labels are only tested.
-- **Saving.** The plat is saved only after a check that its file holds no description. The check itself is only tested.
+- **Saving.** A file is replaced only after a check that it's empty or begins with `<svg`, and the check is right so long as nothing else changes the file meanwhile. Telling an ordinary file from a stream, a device or a new name is only tested.
 
 The proofs start from the description as it was read. They end at the SVG's markup, so replacing any control characters in it and writing the file are only tested. So is the way that coordinates and distances are written out.
 

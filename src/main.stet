@@ -55,29 +55,48 @@ fn run(options: Options) {
 }
 
 fn save(target: Path, page: Str) {
-  claim before io.save_or_print(_, _) { holds_description(target) returned false }
+  claim before io.save_or_print(_, _) {
+    replaces_file(target) returned false or is_empty_or_plat(target) returned true
+  }
+
   claim if succeeds { io.save_or_print(out: some(target)) returned _ }
 
   {
-    if holds_description(target) { fail Failure.would_overwrite }
+    if replaces_file(target) and not is_empty_or_plat(target) { fail Failure.would_overwrite }
     io.save_or_print(target, add => add(page))
   } catch io.Error(e) {
     fail Failure.write_failed("the plat wasn't saved: {e}")
   }
 }
 
-// This looks at what's in the file, since calls that come by standard input have no path to
-// compare.
-fn holds_description(path: Path) -> Bool {
+// A link to a standard stream, as /dev/stdout is, gets written as that stream even if it goes to a
+// file. Under its own name, the same file would be replaced.
+fn replaces_file(path: Path) -> Bool {
   if io.stat(path)?.kind is not some(:file) { return false }
-  contents = io.read(path)
-  _ = deed.read(contents.utf8() else return false) catch _ { return false }
-  true
+  is_link = io.stat_no_follow(path)?.kind is some(:link)
+  not (is_link and (is_stdout(path) or is_stderr(path)))
+}
+
+fn is_empty_or_plat(path: Path) -> Bool {
+  claim never uses files except [files.read]
+  claim every contents: List<u8> {
+    if succeeds and io.holds(path.display(), contents) {
+      result == (contents.is_empty() or contents.starts_with("<svg"))
+    }
+  }
+
+  var start: [u8; 4] = [0; 4]
+  size = io.open(path).read_at(0, edit start)
+  size == 0 or start[..size] == "<svg"
 }
 
 // A path that can't be looked at is left for `save` to report.
 fn is_stdout(path: Path) -> Bool {
   io.is_same_file(path, "/dev/stdout") catch _ { false }
+}
+
+fn is_stderr(path: Path) -> Bool {
+  io.is_same_file(path, "/dev/stderr") catch _ { false }
 }
 
 fn print_findings(findings: [Finding], to_stderr: Bool) {
@@ -97,7 +116,7 @@ fn main() -> u8 {
   run(options) catch failure {
     return match failure {
       :bad_deed(message) => report_error(1, message)
-      :would_overwrite => report_error(2, "the plat would overwrite a description")
+      :would_overwrite => report_error(2, "won't overwrite a file that isn't empty or an old plat")
       :read_failed(message) => report_error(2, message)
       :write_failed(message) => report_error(3, message)
     }

@@ -52,8 +52,11 @@ test "a deed's own words can't control the terminal" with scenarios {
 
 test "the description is never overwritten" with scenarios {
   with_tool(() => {
-    expect run_command("lot ./lot")
-      == CommandResult { exit_code: 2, stderr: "plat: the plat would overwrite a description\n" }
+    expect run_command("lot ./lot") == CommandResult {
+      exit_code: 2,
+      stderr: "plat: won't overwrite a file that isn't empty or an old plat\n",
+    }
+
     expect read_file("lot") == lot
   })
 }
@@ -111,12 +114,45 @@ test "a file is replaced just if it's empty or begins with <svg" (rest: List<u8>
   })
 }
 
-test "any other file is replaced" with scenarios {
+test "an empty file is replaced, and then so is the plat" with scenarios {
   with_tool(() => {
-    page = drawing.drawn(deed.read(lot))
-    write_file("out.svg", each(concat([page]), [], [u8(0xff)], concat(["# No calls"])))
-    expect run_command("lot out.svg") == CommandResult { stdout: lot_report }
-    expect read_file("out.svg") == page
+    write_file("a.deed", square)
+    write_file("empty.svg", "")
+    expect run_command("a.deed empty.svg") == CommandResult {
+      stdout: """
+        Basis of bearings: none stated
+        Perimeter: 400.00 ft in 4 calls
+        Misclosure: none; the calls close exactly
+        Area: 10,000.00 sq ft (0.2296 acres)
+
+        """,
+    }
+
+    expect read_file("empty.svg") == drawing.drawn(deed.read(square))
+
+    open = "N 0 0 0 E 30\nN 90 0 0 E 40\n"
+    expect run_command("- empty.svg", input: open) == CommandResult {
+      stdout: """
+        Basis of bearings: none stated
+        Perimeter: 70.00 ft in 2 calls
+        Misclosure: 50.00 ft (1 in 1); S 53°07'48" W back to the beginning
+        Area: 600.00 sq ft (0.0138 acres); assumes a straight line across the gap
+
+        """,
+    }
+
+    expect read_file("empty.svg") == drawing.drawn(deed.read(open))
+  })
+}
+
+test "a file that can't be read is kept, and exits with 3" with scenarios {
+  with_tool(() => {
+    contents = each("", "<svg/>", "notes")
+    write_file("out.svg", contents)
+    scenarios.main_host().edit_disk(disk => { disk.denied = ["out.svg"] })
+    result = run_command("lot out.svg")
+    expect result.exit_code == 3 and result.stdout == ""
+    expect read_file("out.svg") == contents
   })
 }
 

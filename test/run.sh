@@ -48,3 +48,22 @@ done
 expect_exit 0 "$PROGRAM" open.deed out
 cmp out open.svg
 expect_text err 'Misclosure: 50.00 ft'
+
+# A stream that's added to a log still takes a plat, and the log keeps what it had.
+echo notes > notes
+cp notes log
+"$PROGRAM" open.deed /dev/stdout >> log 2> err
+"$PROGRAM" open.deed stdout.svg >> log 2> err
+"$PROGRAM" open.deed /dev/stderr > out 2>> log
+cat notes open.svg open.svg open.svg | cmp - log
+
+# Under its own name, that log would be replaced.
+cp notes log
+expect_exit 2 sh -c '"$PROGRAM" open.deed log >> log'
+expect_text err overwrite
+cmp log notes
+expect_exit 2 sh -c '"$PROGRAM" open.deed log 2>> log'
+expect_text log notes
+
+expect_exit 0 "$PROGRAM" open.deed /dev/null
+expect_text out 'Misclosure: 50.00 ft'
