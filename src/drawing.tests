@@ -1,7 +1,7 @@
 // Draws a plat, and reads its marks back from the SVG's text.
 import vectors { vec2 }
 import ./deed { Deed }
-import ./label { Style }
+import ./label { Form, Style }
 import ./plat
 import ./report
 import ./sheet { Spot }
@@ -50,6 +50,16 @@ pub fn words_of(page: Str, class: Str) -> Text {
   rows.join(" ").replace("&#39;", "'").replace("&quot;", `"`)
 }
 
+fn form_of(element: Str) -> Form {
+  if element.contains(">L") {
+    :tag
+  } else if element.count("<tspan") == 2 {
+    :stacked
+  } else {
+    :one_row
+  }
+}
+
 // A label as it's written, with its call's line and the leader that's written just before it.
 // `along` is the way that it reads, and `half` is half of its width and height.
 pub data Written {
@@ -70,13 +80,13 @@ pub fn written_labels(description: Deed) -> List<Written> {
     i = labels.size
     radians = label_degrees(row).to_radians()
     font_size = float(between(row, "font-size='", "'"))
-    style = Style { font_size, is_stacked: row.count("<tspan") == 2 }
+    style = Style { font_size, form: form_of(row) }
     labels.push(Written {
       line: (boundary[i], boundary[i + 1]),
       leader: if rows[at - 1].contains(" class='leader'") { points_of(rows[at - 1]) } else { none },
       center: label_center(row),
       along: vec2(radians.cos(), radians.sin()),
-      half: style.extent(description.calls[i], description.unit) / 2.0,
+      half: style.extent(i + 1, description.calls[i], description.unit) / 2.0,
       font_size,
     })
   }

@@ -31,8 +31,11 @@ spec fn reads_toward(angle: Angle, seconds: Int) -> Bool {
 
 pub type FontSize = F64 where 0.0 < it <= 13.0
 
-// A stacked label has its bearing above its distance, which suits a shorter line.
-pub data Style { font_size: FontSize, is_stacked: Bool }
+// A stacked label has its bearing above its distance, which suits a shorter line. A tag has only
+// the call's number, and leaves the rest to the line table.
+pub type Form = one_row | stacked | tag
+
+pub data Style { font_size: FontSize, form: Form }
 
 // A label that stands away from its line has a leader back to it.
 pub data Position { center: Spot, style: Style, leader: (Spot, Spot)? = none }
@@ -46,7 +49,12 @@ pub spec fn Position.is_tied_to(self, middle: Spot) -> Bool {
   }
 }
 
-pub data Label { call: Call, angle: Angle, position: Position }
+// `number` is the call's place in the deed, counting from 1.
+pub data Label { number: Int, call: Call, angle: Angle, position: Position }
+
+pub fn Label.is_tag(self) -> Bool { @position.style.form is :tag }
+
+pub fn tag_text(number: Int) -> Text { "L{number}" }
 
 // Whether this is the call's label, upright and along its line once that's turned to the basis.
 pub spec fn Label.is_for(self, call: Call, north: Bearing) -> Bool {
@@ -58,32 +66,45 @@ pub spec fn Label.is_for(self, call: Call, north: Bearing) -> Bool {
       or reads_toward(@angle, line + 648_000))
 }
 
-// Returns the width and height of a call's label. The viewer chooses the font, so these are
-// estimates that err on the large side.
-pub fn Style.extent(self, call: Call, unit: Unit) -> Vec2<F64> {
-  bearing_ems = 7.2
-  distance_ems = 0.54 * F64(unit.length_text(call.distance).size)
-  if @is_stacked {
-    return vec2(max(bearing_ems, distance_ems), 2.2) * @font_size
+// The viewer chooses the font, so these widths are estimates that err on the large side.
+pub const bearing_ems = 7.2
+pub fn tag_ems(number: Int) -> F64 { 0.58 * F64(tag_text(number).size) }
+
+pub fn distance_ems(call: Call, unit: Unit) -> F64 {
+  0.54 * F64(unit.length_text(call.distance).size)
+}
+
+// Returns the width and height of a call's label.
+pub fn Style.extent(self, number: Int, call: Call, unit: Unit) -> Vec2<F64> {
+  ems = match @form {
+    :one_row => vec2(bearing_ems + 0.5 + distance_ems(call, unit), 1.1)
+    :stacked => vec2(max(bearing_ems, distance_ems(call, unit)), 2.2)
+    :tag => vec2(tag_ems(number), 1.1)
   }
 
-  vec2(bearing_ems + 0.5 + distance_ems, 1.1) * @font_size
+  ems * @font_size
 }
 
 pub fn Label.draw(self, unit: Unit) -> Html {
-  // It's written at its own place and angle, with its call's bearing and distance.
+  // It's written at its own place and angle, with its tag or else its call's bearing and distance.
   spec place = svg.escaped(svg.pair(@position.center)).text()
   claim result.text()
     .contains("<text class='label' transform='translate({place}) rotate({@angle})'")
-  claim svg.has(result, svg.escaped(bearing.text(@call.bearing)))
-  claim svg.has(result, svg.escaped(unit.length_text(@call.distance)))
+  claim if @is_tag() {
+    svg.has(result, svg.escaped(tag_text(@number)))
+  } else {
+    svg.has(result, svg.escaped(bearing.text(@call.bearing)))
+      and svg.has(result, svg.escaped(unit.length_text(@call.distance)))
+  }
+
   claim if @position.leader is some((from, to)) { svg.has(result, svg.line("leader", [from, to])) }
 
   (direction, distance) = (bearing.text(@call.bearing), unit.length_text(@call.distance))
-  words: Html = if @position.style.is_stacked {
-    "<tspan x='0' y='-0.2em'>{direction}</tspan><tspan x='0' y='0.9em'>{distance}</tspan>"
-  } else {
-    "<tspan y='0.35em'>{direction}\u{2002}{distance}</tspan>"
+  words: Html = match @position.style.form {
+    :one_row => "<tspan y='0.35em'>{direction}\u{2002}{distance}</tspan>"
+    :stacked =>
+      "<tspan x='0' y='-0.2em'>{direction}</tspan><tspan x='0' y='0.9em'>{distance}</tspan>"
+    :tag => "<tspan y='0.35em'>{tag_text(@number)}</tspan>"
   }
 
   leader: Html = if @position.leader is some((from, to)) {

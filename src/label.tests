@@ -25,9 +25,24 @@ fn ems(words: Str) -> F64 {
   F64(words.char_list().sum(glyph => glyph_width(glyph))) / 1000.0
 }
 
-test "a label's words fit the space that's kept for them" (call: Call, unit: Unit) {
+test "a label's words fit the space that's kept for them" (number: u32, call: Call, unit: Unit) {
   (direction, distance) = (ems(bearing.text(call.bearing)), ems(unit.length_text(call.distance)))
-  expect Style { font_size: 1.0, is_stacked: true }.extent(call, unit).x >= max(direction, distance)
-  expect Style { font_size: 1.0, is_stacked: false }.extent(call, unit).x
-    >= direction + 0.5 + distance
+  (form, width) = each(
+    (Form.stacked, max(direction, distance)),
+    (Form.one_row, direction + 0.5 + distance),
+    (Form.tag, ems("L{number}")),
+  )
+  expect Style { font_size: 10.0, form }.extent(number, call, unit).x >= width * 10.0
+}
+
+test "a tag gives only its call's number" {
+  tag = Label {
+    number: 12,
+    call: Call { bearing: 0, distance: 5 },
+    angle: 90,
+    position: Position { center: vec2(30.0, 40.0), style: Style { font_size: 8.0, form: :tag } },
+  }
+
+  expect tag.draw(:feet).text()
+    == "<text class='label' transform='translate(30.00,40.00) rotate(90.0000)' font-size='8'><tspan y='0.35em'>L12</tspan></text>\n"
 }

@@ -3,7 +3,7 @@
 import vectors { vec2 }
 import ./bearing { quarter_turn }
 import ./deed { Call, Deed, Unit }
-import ./label { FontSize, Label, Position, Style }
+import ./label { FontSize, Form, Label, Position, Style }
 import ./occupancy { Block, Occupancy }
 import ./sheet { Spot, Step, View }
 import ./traverse
@@ -55,7 +55,8 @@ pub fn place_labels(description: Deed, view: View, beginning_tag: Block) -> List
   // Each call has exactly one label, which is upright and runs along its line.
   claim result.size == description.calls.size
   claim every i, placed in result {
-    placed.call == description.calls[i]
+    placed.number == i + 1
+      and placed.call == description.calls[i]
       and placed.angle == label.upright_angle(bearing.turned(placed.call.bearing, view.north))
   }
 
@@ -67,14 +68,14 @@ pub fn place_labels(description: Deed, view: View, beginning_tag: Block) -> List
   var labels = List<Label>()
   for i, call in description.calls {
     angle = label.upright_angle(bearing.turned(call.bearing, view.north))
-    labels.push(Label { call, angle, position: positions[i] })
+    labels.push(Label { number: i + 1, call, angle, position: positions[i] })
   }
 
   labels
 }
 
 // A call as it lies on the sheet. `along` and `outward` have a length of 1.
-type Line { call: Call, middle: Spot, length: F64, along: Step, outward: Step }
+type Line { number: Int, call: Call, middle: Spot, length: F64, along: Step, outward: Step }
   claim sheet.is_inside(@middle, 100.0)
 
 fn lines_of(calls: [Call], view: View) -> List<Line> {
@@ -86,6 +87,7 @@ fn lines_of(calls: [Call], view: View) -> List<Line> {
   // left.
   turn = if traverse.signed_area(view.corners) > 0.0 { -quarter_turn } else { quarter_turn }
   List.filled_by(calls.size, i => Line {
+    number: i + 1,
     call: calls[i],
     middle: view.middle(i),
     length: (view.corners[i + 1] - view.corners[i]).length(),
@@ -122,7 +124,7 @@ fn arrange(lines: [Line], unit: Unit, inked: Occupancy) -> List<Position> {
     if placed == lines.size { break }
   }
 
-  style = Style { font_size: smallest_font, is_stacked: false }
+  style = Style { font_size: smallest_font, form: :one_row }
   List.filled_by(lines.size, i => {
     found[i] else Position { center: lines[i].block(style, unit, 1.0).center, style }
   })
@@ -179,7 +181,7 @@ fn Line.block(self, style: Style, unit: Unit, side: F64) -> Block {
   require side.abs() <= 1.0
   claim Position { center: result.center, style }.is_tied_to(@middle)
 
-  extent = style.extent(@call, unit)
+  extent = style.extent(@number, @call, unit)
   center = @middle + @outward * (side * (clearance + extent.y / 2.0))
   Block { center, along: @along, width: extent.x, height: extent.y }
 }
@@ -200,8 +202,8 @@ fn Line.place_beside(self, unit: Unit, min_font_size: F64, edit inked: Occupancy
   claim if result is some(position) { position.is_tied_to(@middle) }
 
   for font_size in font_sizes.filter(size => size >= min_font_size) {
-    for (side, is_stacked) in [(1.0, false), (1.0, true), (-1.0, false), (-1.0, true)] {
-      style = Style { font_size, is_stacked }
+    for (side, form) in [(1.0, Form.one_row), (1.0, :stacked), (-1.0, :one_row), (-1.0, :stacked)] {
+      style = Style { font_size, form }
       block = @block(style, unit, side)
       if block.width <= @length and inked.has_room_for(@lane(block, side)) {
         inked.add(block)
@@ -222,7 +224,7 @@ fn Line.place_with_leader(
 ) -> Position? {
   claim if result is some(position) { position.is_tied_to(@middle) }
 
-  style = Style { font_size, is_stacked: true }
+  style = Style { font_size, form: :stacked }
   on_line = Block { ..@block(style, unit, 1.0), center: @middle }
 
   // A leader that needs no clear path can reach as far as one in the largest font.

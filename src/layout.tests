@@ -11,7 +11,7 @@ fn regular_polygon(sides: Int) -> Deed {
 // Two rectangles are apart if their shadows are, along a side of one or the other.
 fn overlap(a: Label, b: Label) -> Bool {
   blocks = [a, b].map(placed => {
-    extent = placed.position.style.extent(placed.call, :feet)
+    extent = placed.position.style.extent(placed.number, placed.call, :feet)
     along = traverse.heading(bearing.turned(bearing.half_turn, -placed.call.bearing))
     Block { center: placed.position.center, along, width: extent.x, height: extent.y }
   })
@@ -28,7 +28,8 @@ fn overlap(a: Label, b: Label) -> Bool {
 test "only a line that's too short for its label gets a leader" {
   labels = labels_of(deed.read("N 0 0 0 E 500\nN 90 0 0 E 10\nS 45 0 0 E 100\nS 0 0 0 E 400"))
   expect labels.map(placed => placed.position.leader is not none) == [false, true, false, false]
-  expect labels.map(placed => placed.position.style.is_stacked) == [false, true, true, false]
+  expect labels.map(placed => placed.position.style.form)
+    == [:one_row, :stacked, :stacked, :one_row]
   expect labels.all(placed => placed.position.style.font_size == 13.0)
 }
 
