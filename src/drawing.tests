@@ -47,7 +47,40 @@ pub fn circle_center(element: Str) -> Spot {
 // Returns the words of all the texts of one class, joined as they'd be read.
 pub fn words_of(page: Str, class: Str) -> Text {
   rows = elements(page, class).map(element => between(element, ">", "<"))
-  rows.join(" ").replace("&#39;", "'").replace("&quot;", `"`)
+  unescaped(rows.join(" "))
+}
+
+fn unescaped(words: Str) -> Text { words.replace("&#39;", "'").replace("&quot;", `"`) }
+
+// These are Helvetica's and Arial's widths, in thousandths of an em.
+table glyph_width(glyph: Char) -> Int {
+  'W'                             => 944
+  'm'                             => 833
+  'N'                             => 722
+  'S' or 'E'                      => 667
+  '°'                             => 400
+  '"'                             => 355
+  ' ' or ',' or '.' or 'f' or 't' => 278
+  '\''                            => 191
+  else                            => 556
+}
+
+pub fn ems(words: Str) -> F64 {
+  F64(words.char_list().sum(glyph => glyph_width(glyph))) / 1000.0
+}
+
+pub data Cell { start: Spot, font_size: F64, words: Text }
+
+// Returns the cells of each row of the line table.
+pub fn table_rows(page: Str) -> List<List<Cell>> {
+  elements(page, "table-row").map(row => {
+    (y, font_size) = (float(between(row, " y='", "'")), float(between(row, "font-size='", "'")))
+    row.split_text("<tspan").list()[1..].map(span => Cell {
+      start: vec2(float(between(span, " x='", "'")), y),
+      font_size,
+      words: unescaped(between(span, ">", "<")),
+    })
+  })
 }
 
 fn form_of(element: Str) -> Form {

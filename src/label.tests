@@ -1,3 +1,5 @@
+import ./drawing { ems }
+
 test "a line and its reverse have the same angle" {
   (degrees, expected) = each((0, 90), (30, -60), (90, 0), (150, 60))
   expect upright_angle(degrees * 3600 + each(0, half_turn)) == Angle.units(expected * 10_000)
@@ -6,23 +8,6 @@ test "a line and its reverse have the same angle" {
 test "a line one second off vertical stays inside the range" {
   expect "{upright_angle(1)}" == "-89.9997"
   expect "{upright_angle(1_295_999)}" == "89.9997"
-}
-
-// These are Helvetica's and Arial's widths, in thousandths of an em.
-table glyph_width(glyph: Char) -> Int {
-  'W'                             => 944
-  'm'                             => 833
-  'N'                             => 722
-  'S' or 'E'                      => 667
-  '°'                             => 400
-  '"'                             => 355
-  ' ' or ',' or '.' or 'f' or 't' => 278
-  '\''                            => 191
-  else                            => 556
-}
-
-fn ems(words: Str) -> F64 {
-  F64(words.char_list().sum(glyph => glyph_width(glyph))) / 1000.0
 }
 
 test "a label's words fit the space that's kept for them" (number: u32, call: Call, unit: Unit) {

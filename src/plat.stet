@@ -55,7 +55,7 @@ fn compose(description: Deed, walked: Traverse, findings: [Finding]) -> Html {
   side_panel = panel.draw(description, view, walked.misclosure, findings)
 
   // A long title makes the sheet taller, so that it can't push the findings off the page.
-  width = map_side + sheet.panel_width
+  width = sheet.width
   height = max(map_side, side_panel.bottom + 2.0 * border).ceil()
   marks = [
     style,

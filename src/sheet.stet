@@ -11,6 +11,7 @@ pub type Spot = Vec2<F64>
 pub const map_side = 850.0
 pub const map_center: Spot = vec2(map_side, map_side) / 2.0
 pub const panel_width = 290.0
+pub const width = map_side + panel_width
 
 // The circles on the map: each corner's dot, the first one's, and the ring at a gap.
 pub const corner_radius = 2.6

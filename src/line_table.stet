@@ -1,0 +1,80 @@
+// The table that gives the bearing and distance of each call that has a tag on the map.
+import markup
+import vectors { vec2 }
+import ./bearing
+import ./deed { Unit }
+import ./label { Label }
+import ./sheet { Spot }
+import ./svg
+
+const font_size = 12.0
+const row_height = 17.0
+const heading_height = 34.0
+
+// The space at each side of the sheet, between two columns, and between the cells of a row.
+const margin = 34.0
+const column_gap = 30.0
+const cell_gap = 12.0
+
+// Where a row's three cells start, along its baseline.
+data Row { tag: Label, start: Spot, bearing_x: F64, distance_x: F64 }
+
+pub type LineTable { top: F64, rows: List<Row>, pub readonly height: F64 }
+
+// With no tags there's no table, and its height is 0.
+pub fn LineTable.new(labels: [Label], unit: Unit, top: F64) -> LineTable {
+  tags = labels.filter(each => each.is_tag())
+  tag_ems = tags.map(tag => label.tag_ems(tag.number)).max()
+    else return LineTable { top, rows: [], height: 0.0 }
+  distance_ems =
+    tags.map(tag => label.distance_ems(tag.call, unit)).max() else panic("there's a tag")
+
+  bearing_indent = tag_ems * font_size + cell_gap
+  distance_indent = bearing_indent + label.bearing_ems * font_size + cell_gap
+  pitch = distance_indent + distance_ems * font_size + column_gap
+  columns = ((sheet.width - 2.0 * margin + column_gap) / pitch).floor().to_int()
+    else panic("a column has a width")
+
+  rows = List.filled_by(tags.size, i => {
+    (across, down) = place_of(i, tags.size, columns)
+    start = vec2(margin + F64(across) * pitch, top + heading_height + F64(down + 1) * row_height)
+    Row {
+      tag: tags[i],
+      start,
+      bearing_x: start.x + bearing_indent,
+      distance_x: start.x + distance_indent,
+    }
+  })
+
+  LineTable {
+    top,
+    rows,
+    height: heading_height + F64(tags.size.ceil_div(columns) + 1) * row_height,
+  }
+}
+
+// Returns a row's column, and its place in that. Rows run down and then across. If they don't share
+// out evenly, the first columns have one more each.
+fn place_of(row: Int, rows: Int, columns: Int) -> (Int, Int) {
+  (short, long) = (rows / columns, rows / columns + 1)
+  in_long_columns = rows % columns * long
+  if row < in_long_columns { return (row / long, row % long) }
+  (rows % columns + (row - in_long_columns) / short, (row - in_long_columns) % short)
+}
+
+// The sizes aren't in the style sheet, so that a plat with no table has no trace of one.
+pub fn LineTable.draw(self, unit: Unit) -> Html {
+  if @rows.is_empty() { return "" }
+  var marks: Html = "<text class='table-heading' x='{margin}' y='{svg.number(@top + 28.0)}' font-size='15' font-weight='bold'>Line table</text>\n"
+  for row in @rows { marks.add(row.draw(unit)) }
+  marks
+}
+
+fn Row.draw(self, unit: Unit) -> Html {
+  tag = cell(@start.x, label.tag_text(@tag.number))
+  direction = cell(@bearing_x, bearing.text(@tag.call.bearing))
+  distance = cell(@distance_x, unit.length_text(@tag.call.distance))
+  "<text class='table-row' x='{svg.number(@start.x)}' y='{svg.number(@start.y)}' font-size='{font_size}'>{tag} {direction} {distance}</text>\n"
+}
+
+fn cell(x: F64, words: Str) -> Html { "<tspan x='{svg.number(x)}'>{words}</tspan>" }
