@@ -50,6 +50,12 @@ pub fn words_of(page: Str, class: Str) -> Text {
   unescaped(rows.join(" "))
 }
 
+// Returns a label's tag, or its bearing and its distance.
+pub fn label_words(element: Str) -> List<Text> {
+  spans = element.split_text("<tspan").list()[1..].map(span => unescaped(between(span, ">", "<")))
+  spans.flat_map(span => span.split_text("\u{2002}").map(words => "{words}"))
+}
+
 fn unescaped(words: Str) -> Text { words.replace("&#39;", "'").replace("&quot;", `"`) }
 
 // These are Helvetica's and Arial's widths, in thousandths of an em.
@@ -102,6 +108,7 @@ pub data Written {
   along: Spot,
   half: Spot,
   font_size: F64,
+  is_tag: Bool,
 }
 
 pub fn written_labels(description: Deed) -> List<Written> {
@@ -121,6 +128,7 @@ pub fn written_labels(description: Deed) -> List<Written> {
       along: vec2(radians.cos(), radians.sin()),
       half: style.extent(i + 1, description.calls[i], description.unit) / 2.0,
       font_size,
+      is_tag: style.form is :tag,
     })
   }
 

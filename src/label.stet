@@ -31,11 +31,16 @@ spec fn reads_toward(angle: Angle, seconds: Int) -> Bool {
 
 pub type FontSize = F64 where 0.0 < it <= 13.0
 
+// Anything smaller is a speck on paper.
+pub const min_legible_size = 8.0
+pub type LegibleSize = FontSize where it >= min_legible_size
+
 // A stacked label has its bearing above its distance, which suits a shorter line. A tag has only
 // the call's number, and leaves the rest to the line table.
 pub type Form = one_row | stacked | tag
 
 pub data Style { font_size: FontSize, form: Form }
+  where form is :tag or font_size >= min_legible_size
 
 // A label that stands away from its line has a leader back to it.
 pub data Position { center: Spot, style: Style, leader: (Spot, Spot)? = none }

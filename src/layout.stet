@@ -3,14 +3,16 @@
 import vectors { vec2 }
 import ./bearing { quarter_turn }
 import ./deed { Call, Deed, Unit }
-import ./label { FontSize, Form, Label, Position, Style }
+import ./label { FontSize, Form, Label, LegibleSize, Position, Style }
 import ./occupancy { Block, Occupancy }
 import ./sheet { Spot, Step, View }
 import ./traverse
 
-// The smallest sizes can only be read by zooming in, which is still better than overlapping.
-const font_sizes: [FontSize; 9] = [13.0, 11.0, 9.0, 8.0, 7.0, 6.0, 5.0, 4.0, 3.0]
-const smallest_font = font_sizes[font_sizes.size - 1]
+const font_sizes: [LegibleSize; 4] = [13.0, 11.0, 9.0, 8.0]
+const tag_sizes: [LegibleSize; 3] = [11.0, 9.0, 8.0]
+
+// These can only be read by zooming in, which is still better than overlapping.
+const shrunken_sizes: [FontSize; 5] = [7.0, 6.0, 5.0, 4.0, 3.0]
 
 // How often to start over before shrinking the font, if no more than `few` labels found no room.
 const retries = 6
@@ -108,77 +110,128 @@ fn inked_by_parcel(view: View) -> Occupancy {
   inked
 }
 
-// Uses the largest font that leaves the fewest labels without room. Those go beside their lines
-// anyway.
+// Uses the largest font that has room for every full label, or else tags.
 fn arrange(lines: [Line], unit: Unit, inked: Occupancy) -> List<Position> {
   claim result.size == lines.size
   claim every i, position in result { position.is_tied_to(lines[i].middle) }
 
-  var found = List<Position?>(), most_placed = -1
   for font_size in font_sizes {
-    invariant are_tied(found, lines)
-
-    attempt = find_positions(lines, unit, font_size, copy inked)
-    placed = attempt.count(position => position is not none)
-    if placed > most_placed { (found, most_placed) = (attempt, placed) }
-    if placed == lines.size { break }
+    var plan = Plan.new(lines, inked)
+    plan.add_beside(lines, unit, full_choices(font_size))
+    plan.add_leaders(lines, unit, Style { font_size, form: :stacked })
+    if plan.is_complete() { return plan.finish(lines, unit) }
   }
 
-  style = Style { font_size: smallest_font, form: :one_row }
-  List.filled_by(lines.size, i => {
-    found[i] else Position { center: lines[i].block(style, unit, 1.0).center, style }
-  })
+  arrange_with_tags(lines, unit, inked)
 }
 
-// Labels that fit beside their lines go first, so that a leader can't take one's place.
-fn find_positions(
-  lines: [Line],
-  unit: Unit,
-  min_font_size: F64,
-  take inked: Occupancy,
-) -> List<Position?> {
-  claim result.size == lines.size and are_tied(result, lines)
+// Only the calls with room beside their own lines keep their full labels, since any on leaders
+// would take the room that the tags need.
+fn arrange_with_tags(lines: [Line], unit: Unit, inked: Occupancy) -> List<Position> {
+  claim result.size == lines.size
+  claim every i, position in result { position.is_tied_to(lines[i].middle) }
 
-  var positions = List<Position?>()
-  for at, line in lines {
-    invariant positions.size == at and are_tied(positions, lines)
+  var full_labels = Plan.new(lines, inked)
+  full_labels.add_beside(lines, unit, full_choices(label.min_legible_size))
 
-    positions.push(line.place_beside(unit, min_font_size, edit inked))
+  var plan = copy full_labels
+  for font_size in tag_sizes {
+    plan = copy full_labels
+    plan.add_beside(lines, unit, [(tag(font_size), 1.0), (tag(font_size), -1.0)])
+    plan.add_leaders(lines, unit, tag(font_size))
+    if plan.is_complete() { break }
   }
 
-  // A label can wall in a neighbor's line, so those that found no room go first the next time.
-  var waiting = List.filled_by(lines.size, i => i).filter(i => positions[i] is none)
-  var with_leaders = Occupancy.new()
-  for _ in 0..=retries {
-    with_leaders = copy inked
-    for i in waiting {
-      positions[i] = lines[i].place_with_leader(unit, min_font_size, edit with_leaders)
-    }
+  // A leader that crosses other marks is better than a tag that's too small to read.
+  plan.add_crossing_leaders(lines, unit, tag(label.min_legible_size))
+  for font_size in shrunken_sizes { plan.add_crossing_leaders(lines, unit, tag(font_size)) }
+  plan.finish(lines, unit)
+}
 
-    if not 0 < waiting.count(i => positions[i] is none) <= few { break }
-    waiting.sort_by(i => positions[i] is not none)
-  }
+fn tag(font_size: FontSize) -> Style { Style { font_size, form: :tag } }
 
-  // With no smaller font to try, a leader that crosses other marks is better than an overlap.
-  if min_font_size == smallest_font {
-    for i in waiting.filter(i => positions[i] is none) {
-      positions[i] =
-        lines[i].place_with_leader(unit, min_font_size, edit with_leaders, may_cross: true)
+// 1 is outside the parcel, and -1 is inside.
+type Side = F64 where it.abs() <= 1.0
+
+// Returns the ways to write a full label beside its line, best first.
+fn full_choices(min_font_size: F64) -> List<(Style, Side)> {
+  var choices = List<(Style, Side)>()
+  for font_size in font_sizes {
+    if font_size < min_font_size { break }
+    for (side, form) in [(1.0, Form.one_row), (1.0, :stacked), (-1.0, :one_row), (-1.0, :stacked)] {
+      choices.push((Style { font_size, form }, side))
     }
   }
 
-  positions
+  choices
 }
+
+// Each line's label, if it has found room yet, and the map with those labels on it.
+type Plan { positions: List<Position?>, inked: Occupancy }
 
 spec fn are_tied(positions: [Position?], lines: [Line]) -> Bool {
-  positions.size <= lines.size and every i, found in positions {
+  positions.size == lines.size and every i, found in positions {
     if found is some(position) { position.is_tied_to(lines[i].middle) }
   }
 }
 
-// Returns the space that a label takes beside the line. `side` is 1 outside and -1 inside.
-fn Line.block(self, style: Style, unit: Unit, side: F64) -> Block {
-  require side.abs() <= 1.0
+fn Plan.new(lines: [Line], inked: Occupancy) -> Plan {
+  claim are_tied(result.positions, lines)
+
+  Plan { positions: List.filled_by(lines.size, _ => none), inked }
+}
+
+fn Plan.is_complete(self) -> Bool { @positions.all(position => position is not none) }
+
+fn Plan.waiting(self) -> List<Int> {
+  List.filled_by(@positions.size, i => i).filter(i => @positions[i] is none)
+}
+
+// This comes before any leaders, so that one can't take the place of a label that fits.
+fn Plan.add_beside(edit self, lines: [Line], unit: Unit, choices: [(Style, Side)]) {
+  claim if are_tied(old @positions, lines) { are_tied(@positions, lines) }
+
+  for i in @waiting() {
+    @positions[i] = lines[i].place_beside(unit, choices, edit @inked)
+  }
+}
+
+fn Plan.add_leaders(edit self, lines: [Line], unit: Unit, style: Style) {
+  claim if are_tied(old @positions, lines) { are_tied(@positions, lines) }
+
+  var waiting = @waiting()
+  without_leaders = copy @inked
+
+  // A label can wall in a neighbor's line, so those that found no room go first the next time.
+  for _ in 0..=retries {
+    @inked = copy without_leaders
+    for i in waiting {
+      @positions[i] = lines[i].place_with_leader(unit, style, edit @inked)
+    }
+
+    if not 0 < waiting.count(i => @positions[i] is none) <= few { break }
+    waiting.sort_by(i => @positions[i] is not none)
+  }
+}
+
+fn Plan.add_crossing_leaders(edit self, lines: [Line], unit: Unit, style: Style) {
+  claim if are_tied(old @positions, lines) { are_tied(@positions, lines) }
+
+  for i in @waiting() {
+    @positions[i] = lines[i].place_with_leader(unit, style, edit @inked, may_cross: true)
+  }
+}
+
+// A call that found no room at all gets the smallest tag, beside its line anyway.
+fn Plan.finish(self, lines: [Line], unit: Unit) -> List<Position> {
+  style = tag(shrunken_sizes[shrunken_sizes.size - 1])
+  List.filled_by(lines.size, i => {
+    @positions[i] else Position { center: lines[i].block(style, unit, 1.0).center, style }
+  })
+}
+
+// Returns the space that a label takes beside the line.
+fn Line.block(self, style: Style, unit: Unit, side: Side) -> Block {
   claim Position { center: result.center, style }.is_tied_to(@middle)
 
   extent = style.extent(@number, @call, unit)
@@ -189,7 +242,7 @@ fn Line.block(self, style: Style, unit: Unit, side: F64) -> Block {
 // Returns the space that has to be free for a label beside the line. It runs from the line to as
 // far again beyond the label, since a label that's nearer to another line would be read as that
 // one's.
-fn Line.lane(self, block: Block, side: F64) -> Block {
+fn Line.lane(self, block: Block, side: Side) -> Block {
   far = 2.0 * clearance + block.height
   Block {
     ..block,
@@ -198,17 +251,19 @@ fn Line.lane(self, block: Block, side: F64) -> Block {
   }
 }
 
-fn Line.place_beside(self, unit: Unit, min_font_size: F64, edit inked: Occupancy) -> Position? {
+fn Line.place_beside(
+  self,
+  unit: Unit,
+  choices: [(Style, Side)],
+  edit inked: Occupancy,
+) -> Position? {
   claim if result is some(position) { position.is_tied_to(@middle) }
 
-  for font_size in font_sizes.filter(size => size >= min_font_size) {
-    for (side, form) in [(1.0, Form.one_row), (1.0, :stacked), (-1.0, :one_row), (-1.0, :stacked)] {
-      style = Style { font_size, form }
-      block = @block(style, unit, side)
-      if block.width <= @length and inked.has_room_for(@lane(block, side)) {
-        inked.add(block)
-        return Position { center: block.center, style }
-      }
+  for (style, side) in choices {
+    block = @block(style, unit, side)
+    if block.width <= @length and inked.has_room_for(@lane(block, side)) {
+      inked.add(block)
+      return Position { center: block.center, style }
     }
   }
 
@@ -218,17 +273,16 @@ fn Line.place_beside(self, unit: Unit, min_font_size: F64, edit inked: Occupancy
 fn Line.place_with_leader(
   self,
   unit: Unit,
-  font_size: F64,
+  style: Style,
   edit inked: Occupancy,
   may_cross: Bool = false,
 ) -> Position? {
   claim if result is some(position) { position.is_tied_to(@middle) }
 
-  style = Style { font_size, form: :stacked }
   on_line = Block { ..@block(style, unit, 1.0), center: @middle }
 
   // A leader that needs no clear path can reach as far as one in the largest font.
-  em = if may_cross { font_sizes[0] } else { font_size }
+  em = if may_cross { font_sizes[0] } else { style.font_size }
   for (away, along) in leader_offsets {
     across = away * em + (on_line.height / 2.0).copysign(away)
     block = Block { ..on_line, center: @middle + @outward * across + @along * (along * em) }

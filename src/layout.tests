@@ -43,8 +43,8 @@ test "a line that's walked twice has a label on each side" {
   expect not overlap(out, back)
 }
 
-test "a label with no room is kept" {
-  labels = labels_of(regular_polygon(600))
-  expect labels.size == 600
-  expect labels.all(placed => placed.position.style.font_size == 3.0)
+test "a label with no room is kept, as a tag" {
+  sides = each(600, 2400)
+  labels = labels_of(regular_polygon(sides))
+  expect labels.size == sides and labels.all(placed => placed.is_tag())
 }

@@ -72,13 +72,14 @@ fn expect_on_map_and_tied_to_line(labels: [Written]) {
 fn expect_legible(labels: [Written]) {
   expect_on_map_and_tied_to_line(labels)
   for i, label in labels {
+    expect label.font_size >= 8.0
     for j, other in labels {
       expect not is_struck(label, other.line.0, other.line.1)
       if j == i { continue }
       expect not overlap(label, other)
 
-      // Only a leader in the smallest font may cross a label.
-      if other.leader is some(leader) and other.font_size > 3.0 {
+      // Only the leader of a tag at the smallest legible size may cross a label.
+      if other.leader is some(leader) and not (other.is_tag and other.font_size == 8.0) {
         expect not is_struck(label, leader[0], leader[1])
       }
 
@@ -111,10 +112,15 @@ test "a label that its neighbors wall in doesn't overlap them" {
   expect_legible(labels_of(parcels.creek(567, 10), 20))
 }
 
+fn has_struck_label(labels: [Written]) -> Bool {
+  leaders = labels.filter_map(label => label.leader)
+  labels.any(label => leaders.any(leader => is_struck(label, leader[0], leader[1])))
+}
+
 // Even a short creek can have a call in a tight pocket, but that has to stay rare.
-test "few short creeks need the smallest font" {
+test "few short creeks have a leader that crosses a label" {
   creeks = List.filled_by(40, seed => labels_of(parcels.creek(seed, 15), seed * 30_001))
-  expect creeks.count(labels => labels.any(label => label.font_size == 3.0)) <= 1
+  expect creeks.count(labels => has_struck_label(labels)) <= 1
 }
 
 test "a label with no room at all stays beside its own line" {

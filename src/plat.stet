@@ -4,6 +4,7 @@ import vectors { vec2 }
 import ./deed { Deed, Unit }
 import ./label { Label }
 import ./layout
+import ./line_table { LineTable }
 import ./panel
 import ./report { Finding }
 import ./sheet { Spot, View, map_side }
@@ -52,29 +53,38 @@ fn compose(description: Deed, walked: Traverse, findings: [Finding]) -> Html {
 
   view = view_of(description, walked)
   tag = layout.place_beginning_tag(view)
+  labels = layout.place_labels(description, view, tag)
   side_panel = panel.draw(description, view, walked.misclosure, findings)
 
-  // A long title makes the sheet taller, so that it can't push the findings off the page.
-  width = sheet.width
-  height = max(map_side, side_panel.bottom + 2.0 * border).ceil()
+  // A long title makes the sheet taller, so that it can't push the findings off the page. So does a
+  // line table, which starts where the map and the panel end.
+  map_bottom = max(map_side, side_panel.bottom + 2.0 * border).ceil() - border
+  listed = LineTable.new(labels, description.unit, map_bottom)
+  height = map_bottom + listed.height + border
   marks = [
     style,
-    frame(width, height),
+    frame(sheet.width, height, map_bottom),
     parcel(view),
     gap(view, walked.misclosure),
     svg.text("beginning-tag", tag.center + vec2(0.0, 4.5), "P.O.B."),
-    written(layout.place_labels(description, view, tag), description.unit),
+    written(labels, description.unit),
     side_panel.marks,
+    listed.draw(description.unit),
   ]
-  svg.document(description.heading(), width, height, marks)
+  svg.document(description.heading(), sheet.width, height, marks)
 }
 
-fn frame(width: F64, height: F64) -> Html {
-  """
+fn frame(width: F64, height: F64, map_bottom: F64) -> Html {
+  var marks: Html = """
     <rect class="paper" width="{width}" height="{height}"/>
     <rect class="frame" x="{border}" y="{border}" width="{width - 2.0 * border}" height="{height - 2.0 * border}"/>
-    {svg.line("frame", [vec2(map_side, border), vec2(map_side, height - border)])}
+    {svg.line("frame", [vec2(map_side, border), vec2(map_side, map_bottom)])}
     """
+  if map_bottom < height - border {
+    marks.add(svg.line("frame", [vec2(border, map_bottom), vec2(width - border, map_bottom)]))
+  }
+
+  marks
 }
 
 // The boundary is an open line, which ends wherever the last call does.

@@ -191,16 +191,25 @@ fn expect_one_label_for_each_call(description: Deed) {
   boundary = spots(page, "boundary")
   written = elements(page, "label")
   expect written.size == description.calls.size
+  var listed = List<List<Text>>()
   for i, call in description.calls {
-    words = written[i].replace("&#39;", "'").replace("&quot;", `"`)
-    expect words.contains(">{bearing.text(call.bearing)}")
-    expect words.contains("{description.unit.length_text(call.distance)}<")
+    // A tag stands for its row in the table, which then has the words in place of the map.
+    words = [bearing.text(call.bearing), description.unit.length_text(call.distance)]
+    if drawing.label_words(written[i]) == ["L{i + 1}"] {
+      listed.push(["L{i + 1}", words[0], words[1]])
+    } else {
+      expect drawing.label_words(written[i]) == words
+      expect float(between(written[i], "font-size='", "'")) >= 8.0
+    }
 
     degrees = label_degrees(written[i])
     expect -90.0 < degrees <= 90.0
     along = vec2(degrees.to_radians().cos(), degrees.to_radians().sin())
     expect along.cross(boundary[i + 1] - boundary[i]).abs() < 0.02
   }
+
+  expect drawing.table_rows(page).map(row => row.map(cell => cell.words)) == listed
+  expect page.count("Line table") == if listed.is_empty() { 0 } else { 1 }
 }
 
 test "each call has one upright label along its line" (
@@ -209,6 +218,33 @@ test "each call has one upright label along its line" (
   north: Bearing,
 ) {
   expect_one_label_for_each_call(deed_of(first, rest, north))
+}
+
+test "so does each call along a creek, and each tag has its row" (
+  seed: Int,
+  bends: u8,
+  north: Bearing,
+) {
+  calls = parcels.creek(seed, 1 + Int(bends))
+  expect_one_label_for_each_call(Deed { calls, unit: :rods, basis: Basis { north } })
+}
+
+test "the line table is below the map and the panel, and the sheet grows to hold it" {
+  title = "Lot 4 ".repeat(each(1, 300))
+  page = drawn(Deed { title, calls: parcels.creek(1, each(45, 600)) })
+  height = float(between(page, `height="`, `"`))
+  heading = float(between(elements(page, "table-heading")[0], " y='", "'"))
+  expect heading - 15.0 > 836.0
+  for class in ["title", "finding", "warning", "caption"] {
+    expect elements(page, class).all(row => float(between(row, " y='", "'")) < heading - 30.0)
+  }
+
+  expect drawing.table_rows(page).all(row => heading < row[0].start.y < height - border - 12.0)
+  expect page.contains(`<rect class="paper" width="1140" height="` + "{height}")
+
+  // The line between the map and the panel stops above the table.
+  expect elements(page, "frame")
+    .all(line => drawing.points_of(line).all(at => at.y < heading - 15.0))
 }
 
 test "a label stays upright where the basis turns its line to vertical" {
