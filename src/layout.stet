@@ -4,7 +4,7 @@ import vectors { vec2 }
 import ./bearing { quarter_turn }
 import ./deed { Call, Deed, Unit }
 import ./label { FontSize, Form, Label, LegibleSize, Position, Style }
-import ./occupancy { Block, Occupancy }
+import ./occupancy { Block, MayCross, Occupancy }
 import ./sheet { Spot, Step, View }
 import ./traverse
 
@@ -143,8 +143,12 @@ fn arrange_with_tags(lines: [Line], unit: Unit, inked: Occupancy) -> List<Positi
   }
 
   // A leader that crosses other marks is better than a tag that's too small to read.
-  plan.add_crossing_leaders(lines, unit, tag(label.min_legible_size))
-  for font_size in shrunken_sizes { plan.add_crossing_leaders(lines, unit, tag(font_size)) }
+  plan.add_crossing_leaders(lines, unit, tag(label.min_legible_size), :lines)
+  plan.add_crossing_leaders(lines, unit, tag(label.min_legible_size), :anything)
+  for font_size in shrunken_sizes {
+    plan.add_crossing_leaders(lines, unit, tag(font_size), :anything)
+  }
+
   plan.finish(lines, unit)
 }
 
@@ -214,11 +218,17 @@ fn Plan.add_leaders(edit self, lines: [Line], unit: Unit, style: Style) {
   }
 }
 
-fn Plan.add_crossing_leaders(edit self, lines: [Line], unit: Unit, style: Style) {
+fn Plan.add_crossing_leaders(
+  edit self,
+  lines: [Line],
+  unit: Unit,
+  style: Style,
+  may_cross: MayCross,
+) {
   claim if are_tied(old @positions, lines) { are_tied(@positions, lines) }
 
   for i in @waiting() {
-    @positions[i] = lines[i].place_with_leader(unit, style, edit @inked, may_cross: true)
+    @positions[i] = lines[i].place_with_leader(unit, style, edit @inked, may_cross)
   }
 }
 
@@ -275,14 +285,14 @@ fn Line.place_with_leader(
   unit: Unit,
   style: Style,
   edit inked: Occupancy,
-  may_cross: Bool = false,
+  may_cross: MayCross = :nothing,
 ) -> Position? {
   claim if result is some(position) { position.is_tied_to(@middle) }
 
   on_line = Block { ..@block(style, unit, 1.0), center: @middle }
 
   // A leader that needs no clear path can reach as far as one in the largest font.
-  em = if may_cross { font_sizes[0] } else { style.font_size }
+  em = if may_cross is :nothing { style.font_size } else { font_sizes[0] }
   for (away, along) in leader_offsets {
     across = away * em + (on_line.height / 2.0).copysign(away)
     block = Block { ..on_line, center: @middle + @outward * across + @along * (along * em) }
@@ -290,7 +300,7 @@ fn Line.place_with_leader(
 
     // The leader's first few pixels are bound to touch its own line.
     start = @middle + (tip - @middle).normalize_or_zero() * clearance
-    if (may_cross or inked.has_room_for_line(start, tip)) and inked.has_room_for(block) {
+    if inked.has_room_for_line(start, tip, may_cross) and inked.has_room_for(block) {
       inked.add_line(start, tip)
       inked.add(block)
       return Position { center: block.center, style, leader: (@middle, tip) }

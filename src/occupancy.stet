@@ -35,7 +35,10 @@ fn Block.row(self, fraction: F64) -> (Spot, Spot) {
 }
 
 // A leader may pass over a round mark, or a short line inside the gap's ring could have none.
-type Cell = free | round_mark | inked
+type Cell = free | round_mark | line | words
+
+// What else a leader may pass over.
+pub type MayCross = nothing | lines | anything
 
 pub type Occupancy { cells: List<Cell> }
 
@@ -43,8 +46,12 @@ pub fn Occupancy.new() -> Occupancy {
   Occupancy { cells: List.filled(columns * columns, Cell.free) }
 }
 
-pub fn Occupancy.has_room_for_line(self, from: Spot, to: Spot) -> Bool {
-  @all_along(from, to, cell => cell is not :inked)
+pub fn Occupancy.has_room_for_line(self, from: Spot, to: Spot, may_cross: MayCross) -> Bool {
+  match may_cross {
+    :nothing => @all_along(from, to, cell => cell is :free | :round_mark)
+    :lines => @all_along(from, to, cell => cell is not :words)
+    :anything => true
+  }
 }
 
 fn Occupancy.all_along(self, from: Spot, to: Spot, allows: fn(Cell) -> Bool) -> Bool {
@@ -57,10 +64,14 @@ fn Occupancy.all_along(self, from: Spot, to: Spot, allows: fn(Cell) -> Bool) -> 
   true
 }
 
-pub fn Occupancy.add_line(edit self, from: Spot, to: Spot) {
+pub fn Occupancy.add_line(edit self, from: Spot, to: Spot) { @ink(from, to, :line) }
+
+fn Occupancy.ink(edit self, from: Spot, to: Spot, mark: Cell) {
   steps = step_count((to - from).length())
   for i in 0..=steps {
-    if cell_at(from.mix(to, F64(i) / F64(steps))) is some(cell) { @cells[cell] = :inked }
+    if cell_at(from.mix(to, F64(i) / F64(steps))) is some(cell) and @cells[cell] is not :words {
+      @cells[cell] = mark
+    }
   }
 }
 
@@ -81,7 +92,7 @@ pub fn Occupancy.add(edit self, block: Block) {
   rows = step_count(block.height)
   for i in 0..=rows {
     (from, to) = block.row(F64(i) / F64(rows))
-    @add_line(from, to)
+    @ink(from, to, :words)
   }
 }
 

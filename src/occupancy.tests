@@ -22,3 +22,14 @@ test "there's room up to the map's edge, and none beyond" {
   expect Occupancy.new().has_room_for(Block.level(vec2(824.0, 824.0), 10.0, 10.0))
   expect not Occupancy.new().has_room_for(Block.level(vec2(826.0, 400.0), 10.0, 10.0))
 }
+
+test "a leader that may cross lines still keeps off words, even where a line has crossed them" {
+  var inked = Occupancy.new()
+  inked.add(Block.level(vec2(400.0, 400.0), 20.0, 10.0))
+  inked.add_line(vec2(400.0, 200.0), vec2(400.0, 500.0))
+  (over_line, over_words) = (vec2(400.0, 300.0), vec2(400.0, 450.0))
+  expect not inked.has_room_for_line(vec2(400.0, 250.0), over_line, :nothing)
+  expect inked.has_room_for_line(vec2(400.0, 250.0), over_line, :lines)
+  expect not inked.has_room_for_line(vec2(400.0, 250.0), over_words, :lines)
+  expect inked.has_room_for_line(vec2(400.0, 250.0), over_words, :anything)
+}

@@ -123,6 +123,11 @@ test "few short creeks have a leader that crosses a label" {
   expect creeks.count(labels => has_struck_label(labels)) <= 1
 }
 
+test "along a long creek, most leaders find a way between the tags" {
+  creeks = List.filled_by(20, seed => labels_of(parcels.creek(seed, 80), seed * 30_001))
+  expect creeks.count(labels => has_struck_label(labels)) <= 6
+}
+
 test "a label with no room at all stays beside its own line" {
   labels = labels_of(parcels.creek(1, 1500), 0)
   expect labels.count(label => label.font_size == 3.0 and label.leader is none) > 100
