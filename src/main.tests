@@ -27,6 +27,31 @@ test "a deed is drawn and reported from a file or from standard input" with scen
   })
 }
 
+const farm_report = """
+  Basis of bearings: none stated
+  Perimeter: 5,382.16 ft in 48 calls
+  Misclosure: 0.0025 ft (1 in 2,167,457); S 61°32'45" W back to the beginning
+  Area: 1,350,238.03 sq ft (30.9972 acres); assumes a straight line across the gap
+
+  """
+
+const branch_report = """
+  Basis of bearings: magnetic north in 1902; N 04°30'00" W true is the deed's north
+  Perimeter: 319.85 rd in 37 calls
+  Misclosure: 0.13 rd (1 in 2,472); N 26°17'52" E back to the beginning
+  Area: 5,976.07 sq rd (37.3504 acres); assumes a straight line across the gap
+
+  """
+
+test "a crowded plat has a line table, and its report doesn't" with scenarios {
+  with_tool(() => {
+    (source, stdout) = each((parcels.farm, farm_report), (parcels.branch, branch_report))
+    write_file("creek.deed", source)
+    expect run_command("creek.deed creek.svg") == CommandResult { stdout }
+    expect read_file("creek.svg") is some(page) and page.contains(">Line table<")
+  })
+}
+
 test "a bad description exits with 1, and a missing one with 2" with scenarios {
   with_tool(() => {
     expect run_command("- out.svg", input: "{lot}unit: yards") == CommandResult {

@@ -5,6 +5,10 @@ import vectors { Vec2, vec2 }
 import ./bearing { Bearing }
 import ./deed { Call, Distance, Length }
 
+// Two crowded deeds, which each follow a creek.
+pub const farm: Str = embed "../examples/farm.deed"
+pub const branch: Str = embed "../examples/branch.deed"
+
 pub type Side = Distance where it <= 1_000_000
 
 // Calls that go anywhere at all. They may cross, retrace, or differ in size a trillion times.

@@ -2,7 +2,7 @@
 // their own lines.
 import vectors { vec2 }
 import ./bearing { Bearing }
-import ./deed { Basis, Call, Deed }
+import ./deed { Basis, Call, Deed, Length }
 import ./drawing { Written }
 import ./parcels { Steps }
 import ./sheet { Spot }
@@ -107,6 +107,48 @@ test "a creek's labels are legible" (seed: Int, bends: Bends, north: Bearing) {
   expect_legible(labels_of(parcels.creek(seed, bends), north))
 }
 
+test "the farm and the branch are legible, and their long sides keep their full labels" {
+  (source, expected) = each((parcels.farm, [1, 47, 48]), (parcels.branch, [1, 2, 37]))
+  labels = drawing.written_labels(deed.read(source))
+  expect_legible(labels)
+  expect not has_struck_label(labels)
+  expect List.filled_by(labels.size, i => i + 1).filter(n => not labels[n - 1].is_tag)
+    == expected[..]
+}
+
+// Whether a full label of 8 pixels would plainly fit on one side of a call's line, were it not for
+// any tags. The strip that's tried is a few pixels larger than one needs.
+fn has_room_beside(labels: [Written], call: Int, side: F64) -> Bool {
+  own = labels[call]
+  center = middle(own) + across(own.along) * (side * 19.0)
+  strip = Written { ..own, center, half: vec2(36.0, 15.0) }
+  (own.line.1 - own.line.0).length() > 72.0
+    and distance_to(strip, labels[0].line.0) > 65.0  // The ring and P.O.B. are within this.
+    and labels.all(other => {
+      not is_struck(strip, other.line.0, other.line.1)
+        and (other.is_tag or not overlap(strip, other))
+    })
+}
+
+test "a call with room beside its line keeps its full label" (
+  seed: Int,
+  bends: u8,
+  north: Bearing,
+) {
+  // A knot of short calls crowds the plat, at any corner of the parcel.
+  calls = parcels.irregular(seed)
+  step = Length.units(calls[0].distance.units / 1000)
+  knot = List.filled_by(40 + Int(bends), i => Call { bearing: i % 4 * 324_000, distance: step })
+  at = Int(bends) % calls.size
+  labels = labels_of(calls[..at] + knot + calls[at..], north)
+  expect labels.any(label => label.is_tag)
+  for i, label in labels {
+    if has_room_beside(labels, i, 1.0) or has_room_beside(labels, i, -1.0) {
+      expect not label.is_tag and label.leader is none
+    }
+  }
+}
+
 test "a label that its neighbors wall in doesn't overlap them" {
   expect_legible(labels_of(parcels.creek(5, 39), 62))
   expect_legible(labels_of(parcels.creek(567, 10), 20))
@@ -131,6 +173,7 @@ test "along a long creek, most leaders find a way between the tags" {
 test "a label with no room at all stays beside its own line" {
   labels = labels_of(parcels.creek(1, 1500), 0)
   expect labels.count(label => label.font_size == 3.0 and label.leader is none) > 100
+  expect labels.count(label => not label.is_tag and label.font_size == 13.0) == 3
   expect_on_map_and_tied_to_line(labels)
 }
 

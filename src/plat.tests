@@ -229,6 +229,16 @@ test "so does each call along a creek, and each tag has its row" (
   expect_one_label_for_each_call(Deed { calls, unit: :rods, basis: Basis { north } })
 }
 
+test "the farm and the branch list their creeks" {
+  expect_one_label_for_each_call(deed.read(each(parcels.farm, parcels.branch)))
+}
+
+test "a plat whose full labels all fit has no table, and its sheet doesn't grow" {
+  page = drawn(deed.read(each(square, "N 0 0 0 E 30\nN 90 0 0 E 40", "{square}\nN 0 0 0 E 1")))
+  expect not page.contains("table") and not page.contains(">L")
+  expect between(page, `viewBox="`, `"`) == "0 0 1140 850" and elements(page, "frame").size == 1
+}
+
 test "the line table is below the map and the panel, and the sheet grows to hold it" {
   title = "Lot 4 ".repeat(each(1, 300))
   page = drawn(Deed { title, calls: parcels.creek(1, each(45, 600)) })

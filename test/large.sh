@@ -18,6 +18,11 @@ grep -qx 'Area: 928,191,601.93 sq ft (21,308.3472 acres)' report
 sed -n "s/^<text class='label'.*rotate(\([^)]*\)).*/\1/p" ring.svg > angles
 awk '$1 > -90 && $1 <= 90 { upright++ } END { exit !(upright == 10800 && NR == 10800) }' angles
 
+# Every call has its tag on the map, and its row in the table.
+seq 10800 > numbers
+sed -n "s/^<text class='label'.*>L\([0-9]*\)<.*/\1/p" ring.svg | cmp - numbers
+sed -n "s/^<text class='table-row'.*>L\([0-9]*\)<.*>10.00 ft<.*/\1/p" ring.svg | cmp - numbers
+
 # One millionth of a foot in 108,000 feet is still a misclosure.
 sed '1s/10$/10.000001/' ring.deed | "$PROGRAM" - open.svg > report
 grep -q '^Misclosure: above zero' report
