@@ -91,10 +91,13 @@ pub fn Style.extent(self, number: Int, call: Call, unit: Unit) -> Vec2<F64> {
 }
 
 pub fn Label.draw(self, unit: Unit) -> Html {
-  // It's written at its own place and angle, with its tag or else its call's bearing and distance.
+  // It's written at its own place, angle and size, with its tag or else its call's bearing and
+  // distance.
   spec place = svg.escaped(svg.pair(@position.center)).text()
-  claim result.text()
-    .contains("<text class='label' transform='translate({place}) rotate({@angle})'")
+  spec size = svg.escaped("{@position.style.font_size}").text()
+  claim result.text().contains(
+    "<text class='label' transform='translate({place}) rotate({@angle})' font-size='{size}'"
+  )
   claim if @is_tag() {
     svg.has(result, svg.escaped(tag_text(@number)))
   } else {

@@ -245,7 +245,15 @@ fn Line.block(self, style: Style, unit: Unit, side: Side) -> Block {
   claim Position { center: result.center, style }.is_tied_to(@middle)
 
   extent = style.extent(@number, @call, unit)
-  center = @middle + @outward * (side * (clearance + extent.y / 2.0))
+  away = side * (clearance + extent.y / 2.0)
+  offset = @outward * away
+
+  // These steps keep the proof to a few seconds.
+  prove 0.0 <= extent.y <= 29.0
+  prove away.abs() <= 19.5
+  prove offset.x.abs() <= 19.5 and offset.y.abs() <= 19.5
+
+  center = @middle + offset
   Block { center, along: @along, width: extent.x, height: extent.y }
 }
 

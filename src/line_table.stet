@@ -21,8 +21,18 @@ data Row { tag: Label, start: Spot, bearing_x: F64, distance_x: F64 }
 
 pub type LineTable { top: F64, rows: List<Row>, pub readonly height: F64 }
 
+// Whether the rows are those labels that are tags, once each and in order.
+pub spec fn LineTable.lists(self, labels: [Label]) -> Bool {
+  tags = labels.filter(each => each.position.style.form is :tag)
+  @rows.size == tags.size and every i, row in @rows {
+    row.tag.number == tags[i].number and row.tag.call == tags[i].call
+  }
+}
+
 // With no tags there's no table, and its height is 0.
 pub fn LineTable.new(labels: [Label], unit: Unit, top: F64) -> LineTable {
+  claim result.lists(labels)
+
   tags = labels.filter(each => each.is_tag())
   tag_ems = tags.map(tag => label.tag_ems(tag.number)).max()
     else return LineTable { top, rows: [], height: 0.0 }
@@ -62,15 +72,30 @@ fn place_of(row: Int, rows: Int, columns: Int) -> (Int, Int) {
   (rows % columns + (row - in_long_columns) / short, (row - in_long_columns) % short)
 }
 
-// The sizes aren't in the style sheet, so that a plat with no table has no trace of one.
 pub fn LineTable.draw(self, unit: Unit) -> Html {
+  claim if @rows.is_empty() {
+    result.text().is_empty()
+  } else {
+    result.text().bytes
+      == heading(@top).text().bytes + @rows.flat_map(row => row.draw(unit).text().bytes)
+  }
+
   if @rows.is_empty() { return "" }
-  var marks: Html = "<text class='table-heading' x='{margin}' y='{svg.number(@top + 28.0)}' font-size='15' font-weight='bold'>Line table</text>\n"
+  var marks = heading(@top)
   for row in @rows { marks.add(row.draw(unit)) }
   marks
 }
 
+// The table's fonts aren't in the style sheet, so that a plat with no table has no trace of one.
+fn heading(top: F64) -> Html {
+  "<text class='table-heading' x='{margin}' y='{svg.number(top + 28.0)}' font-size='15' font-weight='bold'>Line table</text>\n"
+}
+
 fn Row.draw(self, unit: Unit) -> Html {
+  claim svg.has(result, svg.escaped(label.tag_text(@tag.number)))
+  claim svg.has(result, svg.escaped(bearing.text(@tag.call.bearing)))
+  claim svg.has(result, svg.escaped(unit.length_text(@tag.call.distance)))
+
   tag = cell(@start.x, label.tag_text(@tag.number))
   direction = cell(@bearing_x, bearing.text(@tag.call.bearing))
   distance = cell(@distance_x, unit.length_text(@tag.call.distance))

@@ -5,7 +5,7 @@ import ./deed { Deed, Unit }
 import ./label { Label }
 import ./layout
 import ./line_table { LineTable }
-import ./panel
+import ./panel { Panel }
 import ./report { Finding }
 import ./sheet { Spot, View, map_side }
 import ./svg
@@ -42,7 +42,7 @@ fn compose(description: Deed, walked: Traverse, findings: [Finding]) -> Html {
   spec placed = layout.place_labels(description, fitted, layout.place_beginning_tag(fitted))
   claim placed.size == description.calls.size
   claim every i, call in description.calls {
-    placed[i].is_for(call, description.basis?.north else 0)
+    placed[i].number == i + 1 and placed[i].is_for(call, description.basis?.north else 0)
   }
 
   claim every i, each in placed {
@@ -51,14 +51,18 @@ fn compose(description: Deed, walked: Traverse, findings: [Finding]) -> Html {
 
   claim svg.has(result, written(placed, description.unit))
 
+  // No bearing or distance is a speck: each is in a label that can be read, or else in the table.
+  spec bottom = map_bottom_of(panel.draw(description, fitted, walked.misclosure, findings))
+  spec tabled = LineTable.new(placed, description.unit, bottom)
+  claim every each in placed { each.is_tag() or each.position.style.font_size >= 8.0 }
+  claim tabled.lists(placed) and svg.has(result, tabled.draw(description.unit))
+
   view = view_of(description, walked)
   tag = layout.place_beginning_tag(view)
   labels = layout.place_labels(description, view, tag)
   side_panel = panel.draw(description, view, walked.misclosure, findings)
 
-  // A long title makes the sheet taller, so that it can't push the findings off the page. So does a
-  // line table, which starts where the map and the panel end.
-  map_bottom = max(map_side, side_panel.bottom + 2.0 * border).ceil() - border
+  map_bottom = map_bottom_of(side_panel)
   listed = LineTable.new(labels, description.unit, map_bottom)
   height = map_bottom + listed.height + border
   marks = [
@@ -72,6 +76,11 @@ fn compose(description: Deed, walked: Traverse, findings: [Finding]) -> Html {
     listed.draw(description.unit),
   ]
   svg.document(description.heading(), sheet.width, height, marks)
+}
+
+// A long title makes the sheet taller, so that it can't push the findings off the page.
+fn map_bottom_of(side_panel: Panel) -> F64 {
+  max(map_side, side_panel.bottom + 2.0 * border).ceil() - border
 }
 
 fn frame(width: F64, height: F64, map_bottom: F64) -> Html {
