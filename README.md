@@ -2,6 +2,8 @@
 
 Draws an SVG plat from a deed's parsed calls, and reports the misclosure and the area. Each label runs along its line and is never upside down. The north arrow is turned to the deed's basis of bearings. A misclosure is drawn in red, and enlarged if it's too short to see.
 
+A bearing and distance is never written on the map smaller than 8 pixels. On a crowded plat, such as that of examples/farm.deed, a call with no room beside its line gets a tag, such as L12 for the deed's twelfth call. A line table below the map gives each tag's bearing and distance.
+
     stet build
     tmp/main examples/mill-tract.deed tmp/mill-tract.svg
 
@@ -14,7 +16,7 @@ That saves the plat, and prints:
 
 Give `-` as the description to read standard input. If the plat goes to standard output, as with `/dev/stdout`, the report goes to standard error. The exit code is 0 when a plat is saved, whether or not the calls close, 1 for a mistake in the description, 2 for a wrong command line, a file that can't be read or a file that mustn't be overwritten, 3 if the plat can't be saved, and 101 if it's saved but the report can't be written.
 
-An existing ordinary file is replaced only if it's empty or begins with `<svg`. Any file that begins with `<svg` is taken for an old plat, even a drawing of your own. Any other is left as it was, and no report is printed. The exit code is then 2, or 3 if the file can't be read to find out. Standard output and devices are always written.
+An existing ordinary file is replaced only if it's empty or begins with `<svg`. Any file that begins with `<svg` is taken for an old plat, even a drawing of your own. Any other is left as it was, and no report is printed. The exit code is then 2, or 3 if the file can't be read to find out. The rule doesn't apply to standard output or a device.
 
 ## The description
 
@@ -39,7 +41,8 @@ Proved, for every run that doesn't panic:
 - **Bearings.** Each bearing from 0 to 1,295,999 seconds is written with its own quadrant and angle, and reads back from that text as the same number.
 - **Closure.** A misclosure counts as zero only if the calls, taken six times over, are a sum or difference of figures that close exactly: lines and their returns, equilateral triangles and regular pentagons. Any calls made of those count as closed. That no others close is a known theorem, which isn't proved here.
 - **A gap is printed and drawn.** For any other calls, a run that succeeds prints a Misclosure line with the measured length and bearing, or with "above zero". The plat that it saves has a line between the boundary's two ends and a ring at the last one, and the area's finding says that it assumes a line across the gap. That those ends are where the calls lead, and so are apart, is only tested. So are the measuring, the digits, the red ink and the copy of the report on the plat.
-- **Labels.** The plat has a run of labels, one for each call and in order, each with that call's bearing and distance. Its written angle is above -90 and at most 90 degrees, and is within 0.0001 degrees of the call's bearing or its reverse, once that's turned to the deed's basis. That the lines are drawn on those bearings, and that no other label is written, are only tested.
+- **Labels.** The plat has a run of labels, one for each call and in order, each with that call's bearing and distance at 8 pixels or more, or else with its tag. Its written angle is above -90 and at most 90 degrees, and is within 0.0001 degrees of the call's bearing or its reverse, once that's turned to the deed's basis. That the lines are drawn on those bearings, and that no other label is written, are only tested.
+- **The line table.** It has one row for each tagged call and no other, in the deed's order, with that call's tag, bearing and distance. With no tags there's no table. Which calls get tags, a tag's spelling and size, that it has no other words, and where the rows stand are only tested.
 - **Where a label stands.** Its center is on the map. Either it has a leader that starts at the middle of its own line, or its center is within 20 pixels of that middle, both across and down. The leader's other end, the label's full width, and its distance from other lines and labels are only tested.
 - **Saving.** A file is replaced only after a check that it's empty or begins with `<svg`, and the check is right so long as nothing else changes the file meanwhile. Telling an ordinary file from a stream, a device or a new name is only tested.
 
@@ -51,7 +54,9 @@ Only tested:
 - The north arrow is read back from the SVG, and compared with the basis on generated bearings.
 - The corners, the area, and the misclosure's length and bearing are compared with an independent survey to 256 bits (src/model.tests), on irregular, concave parcels and on arbitrary calls.
 - The boundary is read back from the SVG, and measured by its scale bar and north arrow against that survey.
-- Labels are read back too. On irregular parcels, narrow notches and creeks of up to 120 short calls, none overlaps another label, a line, a corner's dot or the gap's ring by more than a pixel, each leader ends at its own label, and a label with no leader is nearest its own line.
+- Labels are read back too. On irregular parcels, narrow notches and creeks of up to 120 short calls, none is under 8 pixels, none overlaps another label, a line, a corner's dot or the gap's ring by more than a pixel, each leader ends at its own label, and a label with no leader is nearest its own line.
+- On crowded parcels, a call with room beside its line keeps its full label. The table's rows are read back, and measured to be 11 pixels or more, clear of each other, below the map and the panel, and on the sheet.
+- Files of generated bytes are replaced or kept by the rule above.
 - The warning for crossed lines is compared with a search of every pair. On boundaries that wander on a grid, an area with no warning is compared with a count of the squares inside.
 - Generated descriptions are written out and read back, with every kind of line end.
 - Generated titles and bases are written in full, and measured to end on the sheet.
