@@ -120,12 +120,12 @@ test "the farm and the branch are legible, and their long sides keep their full 
 // any tags. The strip that's tried is a few pixels larger than one needs.
 fn has_room_beside(labels: [Written], call: Int, side: F64) -> Bool {
   own = labels[call]
-  center = middle(own) + across(own.along) * (side * 19.0)
-  strip = Written { ..own, center, half: vec2(36.0, 15.0) }
+  center = middle(own) + across(own.along) * (side * 16.0)
+  strip = Written { ..own, center, half: vec2(36.0, 18.0) }
   (own.line.1 - own.line.0).length() > 72.0
     and distance_to(strip, labels[0].line.0) > 65.0  // The ring and P.O.B. are within this.
     and labels.all(other => {
-      not is_struck(strip, other.line.0, other.line.1)
+      (other == own or not is_struck(strip, other.line.0, other.line.1))
         and (other.is_tag or not overlap(strip, other))
     })
 }
