@@ -1,7 +1,7 @@
 # Notes
 
 ## Open questions
-None.
+- **How far may a tag stand from its line before it shrinks?** The ticket lets tags shrink only where the map has no room. Here that means no room within about 200 pixels of the line. So some tags shrink on a creek of about 300 calls, or where about 100 calls meet at one spot, though a far part of the map may be empty.
 
 ## Rules that must always hold
 1. A bearing that's written as quadrant text reads back as the same number of seconds.
