@@ -12,9 +12,9 @@
 //
 // The lemmas at the end check that argument another way, with no complex numbers.
 import ./bearing { Bearing, full_turn }
-import ./deed { Call, Length }
+import ./deed { Course, Length }
 
-pub fn is_exact(calls: [Call]) -> Bool {
+pub fn is_exact(calls: [Course]) -> Bool {
   claim result == closes(calls)
 
   var terms = Map<Bearing, Length>()
@@ -68,24 +68,24 @@ spec fn back(way: Bearing, turn: Bearing) -> Bearing {
 }
 
 // How far the calls run on one bearing, in millionths. This is a coefficient of P.
-spec fn run(calls: [Call], way: Bearing) -> Int {
+spec fn run(calls: [Course], way: Bearing) -> Int {
   calls.sum(call => if call.bearing == way { call.distance.units } else { 0 })
 }
 
 // These are the coefficients after each factor of Q in turn.
-spec fn after_halves(calls: [Call], way: Bearing) -> Int {
+spec fn after_halves(calls: [Course], way: Bearing) -> Int {
   run(calls, way) - run(calls, back(way, 648_000))
 }
 
-spec fn after_thirds(calls: [Call], way: Bearing) -> Int {
+spec fn after_thirds(calls: [Course], way: Bearing) -> Int {
   after_halves(calls, way) - after_halves(calls, back(way, 432_000))
 }
 
-spec fn after_fifths(calls: [Call], way: Bearing) -> Int {
+spec fn after_fifths(calls: [Course], way: Bearing) -> Int {
   after_thirds(calls, way) - after_thirds(calls, back(way, 259_200))
 }
 
-pub spec fn closes(calls: [Call]) -> Bool {
+pub spec fn closes(calls: [Course]) -> Bool {
   opaque
   every way: Bearing { after_fifths(calls, way) == 0 }
 }
@@ -94,7 +94,7 @@ pub spec fn closes(calls: [Call]) -> Bool {
 // pentagon. Each runs equally far on bearings that are a half, a third or a fifth of a turn apart.
 // Calls that pass the test, walked six times over, are just such figures in another order, some of
 // them walked backward. So a real gap never passes.
-pub proof fn closed_calls_regroup(calls: [Call], way: Bearing) {
+pub proof fn closed_calls_regroup(calls: [Course], way: Bearing) {
   require closes(calls)
 
   claim 6 * run(calls, way) == lines(calls, way) + triangles(calls, way) + pentagons(calls, way)
@@ -104,17 +104,17 @@ pub proof fn closed_calls_regroup(calls: [Call], way: Bearing) {
 }
 
 // How far each kind of figure runs on one bearing.
-spec fn lines(calls: [Call], way: Bearing) -> Int {
+spec fn lines(calls: [Course], way: Bearing) -> Int {
   3 * (run(calls, way) + run(calls, back(way, 648_000)))
 }
 
-spec fn triangles(calls: [Call], way: Bearing) -> Int {
+spec fn triangles(calls: [Course], way: Bearing) -> Int {
   after_halves(calls, way)
     + after_halves(calls, back(way, 432_000))
     + after_halves(calls, back(way, 864_000))
 }
 
-spec fn pentagons(calls: [Call], way: Bearing) -> Int {
+spec fn pentagons(calls: [Course], way: Bearing) -> Int {
   2 * after_thirds(calls, way) + after_thirds(calls, back(way, 432_000))
 }
 
@@ -129,7 +129,7 @@ spec fn Figures.run(self, way: Bearing) -> Int {
 
 // Any calls that are made of those figures pass the test. That no other calls close is a theorem of
 // Rédei and de Bruijn, which isn't proved here.
-pub proof fn regrouped_calls_close(calls: [Call], figures: Figures) {
+pub proof fn regrouped_calls_close(calls: [Course], figures: Figures) {
   require every way: Bearing { run(calls, way) == figures.run(way) }
 
   claim closes(calls)
@@ -139,7 +139,7 @@ pub proof fn regrouped_calls_close(calls: [Call], figures: Figures) {
   }
 }
 
-proof fn figures_cancel(calls: [Call], figures: Figures, way: Bearing) {
+proof fn figures_cancel(calls: [Course], figures: Figures, way: Bearing) {
   require every other: Bearing { run(calls, other) == figures.run(other) }
 
   claim after_fifths(calls, way) == 0

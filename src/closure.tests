@@ -10,14 +10,14 @@ table Shape | sides: Int {
   pentagon  | 5
 }
 
-fn regular(sides: Int, start: Bearing, distance: Distance) -> List<Call> {
-  List.filled_by(sides, i => Call {
+fn regular(sides: Int, start: Bearing, distance: Distance) -> List<Course> {
+  List.filled_by(sides, i => Course {
     bearing: bearing.turned(start, i * full_turn / sides),
     distance,
   })
 }
 
-fn joined(shapes: [(Shape, Bearing, Side)]) -> List<Call> {
+fn joined(shapes: [(Shape, Bearing, Side)]) -> List<Course> {
   shapes.flat_map(((shape, start, side)) => regular(shape.sides, start, side))
 }
 
@@ -30,7 +30,7 @@ test "closed figures close together in any order" (shapes: List<(Shape, Bearing,
 }
 
 test "one more call opens them" (shapes: List<(Shape, Bearing, Side)>, way: Bearing, side: Side) {
-  expect not is_exact(joined(shapes) + [Call { bearing: way, distance: side }])
+  expect not is_exact(joined(shapes) + [Course { bearing: way, distance: side }])
 }
 
 test "one second or one millionth opens them" (shape: Shape, start: Bearing, side: Side) {
@@ -46,7 +46,8 @@ test "one second or one millionth opens them" (shape: Shape, start: Bearing, sid
 
 test "six calls of which no fewer close are found to close" {
   // This is a pentagon with one side replaced by the other two sides of a triangle.
-  calls = [72, 144, 216, 288, 60, 300].map(degrees => Call { bearing: degrees * 3600, distance: 9 })
+  calls =
+    [72, 144, 216, 288, 60, 300].map(degrees => Course { bearing: degrees * 3600, distance: 9 })
   expect is_exact(calls)
 }
 
@@ -59,6 +60,6 @@ test "agrees with plain trigonometry on every three calls at multiples of 12 deg
   angles = [0, each(0..30) * 12, each(0..30) * 12]
   east = angles.sum(degrees => F64(degrees).to_radians().sin())
   north = angles.sum(degrees => F64(degrees).to_radians().cos())
-  calls = angles.map(degrees => Call { bearing: degrees * 3600, distance: 1 })
+  calls = angles.map(degrees => Course { bearing: degrees * 3600, distance: 1 })
   expect is_exact(calls) == (east.hypot(north) < 1e-9)
 }

@@ -16,12 +16,13 @@ pub table Unit | symbol: Str | land_unit: Str | squares_per_land_unit: F64 {
   links        | "lk"        | "acres"        | 100_000.0
 }
 
-pub data Call { bearing: Bearing, distance: Distance }
+// A straight run, which is what a straight call gives.
+pub data Course { bearing: Bearing, distance: Distance }
 
 // `north` is the true bearing of the direction that the deed calls north.
 pub data Basis { north: Bearing, name: Text? = none }
 
-pub data Deed { title: Text? = none, unit: Unit = :feet, basis: Basis? = none, calls: List<Call> }
+pub data Deed { title: Text? = none, unit: Unit = :feet, basis: Basis? = none, calls: List<Course> }
   where calls.size > 0
 
 pub table Problem | message: Str {
@@ -52,7 +53,7 @@ type Draft {
   title: Text? = none,
   unit: Unit? = none,
   basis: Basis? = none,
-  calls: List<Call> = [],
+  calls: List<Course> = [],
   perimeter: Length = 0,
 }
 
@@ -82,7 +83,7 @@ fn Draft.add_line(edit self, line: Str) {
   }
 }
 
-fn Draft.add_call(edit self, call: Call) {
+fn Draft.add_call(edit self, call: Course) {
   if call.distance > max_perimeter - @perimeter { fail Problem.too_long }
   @perimeter += call.distance
   @calls.push(call)
@@ -94,11 +95,11 @@ fn set_once<T>(edit field: T?, take value: T) {
 }
 
 // The bearing runs through its E or W, and the distance is the rest of the line.
-fn read_call(line: Str) -> Call {
+fn read_call(line: Str) -> Course {
   side = line.bytes.find_where(byte => byte is 'E' | 'W') else fail Problem.bad_bearing
   direction = bearing.read(line[..side + 1]) else fail Problem.bad_bearing
   length = Length.read(line[side + 1..].trim()) else fail Problem.bad_distance
-  Call { bearing: direction, distance: Distance.of(length) else fail Problem.bad_distance }
+  Course { bearing: direction, distance: Distance.of(length) else fail Problem.bad_distance }
 }
 
 fn read_basis(value: Str) -> Basis {

@@ -14,12 +14,12 @@ test "a description is read with its title, unit and basis" {
     title: "Lot 4: the mill seat",
     unit: :chains,
     basis: Basis { north: 1_283_400, name: "magnetic north, 1887" },
-    calls: [Call { bearing: 163_800, distance: 12.5 }, Call { bearing: 648_001, distance: 7 }],
+    calls: [Course { bearing: 163_800, distance: 12.5 }, Course { bearing: 648_001, distance: 7 }],
   }
 }
 
 test "only the calls are needed" {
-  expect read("N 0 0 0 E 1") == Deed { unit: :feet, calls: [Call { bearing: 0, distance: 1 }] }
+  expect read("N 0 0 0 E 1") == Deed { unit: :feet, calls: [Course { bearing: 0, distance: 1 }] }
   expect read("title: Lot 4\n") fails :no_calls
 }
 

@@ -10,7 +10,7 @@ test "a line one second off vertical stays inside the range" {
   expect "{upright_angle(1_295_999)}" == "89.9997"
 }
 
-test "a label's words fit the space that's kept for them" (number: u32, call: Call, unit: Unit) {
+test "a label's words fit the space that's kept for them" (number: u32, call: Course, unit: Unit) {
   (direction, distance) = (ems(bearing.text(call.bearing)), ems(unit.length_text(call.distance)))
   (form, width) = each(
     (Form.stacked, max(direction, distance)),
@@ -23,7 +23,7 @@ test "a label's words fit the space that's kept for them" (number: u32, call: Ca
 test "a tag gives only its call's number" {
   tag = Label {
     number: 12,
-    call: Call { bearing: 0, distance: 5 },
+    call: Course { bearing: 0, distance: 5 },
     angle: 90,
     position: Position { center: vec2(30.0, 40.0), style: Style { font_size: 8.0, form: :tag } },
   }

@@ -2,7 +2,7 @@
 // angle never does, and it's never left out.
 import vectors { vec2 }
 import ./bearing { quarter_turn }
-import ./deed { Call, Deed, Unit }
+import ./deed { Course, Deed, Unit }
 import ./label { FontSize, Form, Label, LegibleSize, Position, Style }
 import ./occupancy { Block, MayCross, Occupancy }
 import ./sheet { Spot, Step, View }
@@ -77,10 +77,10 @@ pub fn place_labels(description: Deed, view: View, beginning_tag: Block) -> List
 }
 
 // A call as it lies on the sheet. `along` and `outward` have a length of 1.
-type Line { number: Int, call: Call, middle: Spot, length: F64, along: Step, outward: Step }
+type Line { number: Int, call: Course, middle: Spot, length: F64, along: Step, outward: Step }
   claim sheet.is_inside(@middle, 100.0)
 
-fn lines_of(calls: [Call], view: View) -> List<Line> {
+fn lines_of(calls: [Course], view: View) -> List<Line> {
   require view.corners.size == calls.size + 1
   claim result.size == calls.size
   claim every i, line in result { identical(line.middle, view.middle(i)) }

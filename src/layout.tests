@@ -5,7 +5,7 @@ fn labels_of(description: Deed) -> List<Label> {
 
 fn regular_polygon(sides: Int) -> Deed {
   turn = bearing.full_turn / sides
-  Deed { calls: List.filled_by(sides, i => Call { bearing: i * turn, distance: 100 }) }
+  Deed { calls: List.filled_by(sides, i => Course { bearing: i * turn, distance: 100 }) }
 }
 
 // Two rectangles are apart if their shadows are, along a side of one or the other.

@@ -1,8 +1,8 @@
-import ./deed { Call }
+import ./deed { Course }
 import ./drawing { Cell, between, elements, float, table_rows }
 import ./label { Form, Position, Style }
 
-fn labels_of(calls: [(Call, Form)]) -> List<Label> {
+fn labels_of(calls: [(Course, Form)]) -> List<Label> {
   List.filled_by(calls.size, i => Label {
     number: i + 1,
     call: calls[i].0,
@@ -14,12 +14,12 @@ fn labels_of(calls: [(Call, Form)]) -> List<Label> {
   })
 }
 
-fn tags_of(count: Int, call: Call) -> List<Label> {
+fn tags_of(count: Int, call: Course) -> List<Label> {
   labels_of(List.filled(count, (call, Form.tag)))
 }
 
 test "each tag has a row, in order, and no other label does" (
-  calls: List<(Call, Form)>,
+  calls: List<(Course, Form)>,
   unit: Unit,
 ) {
   marks = LineTable.new(labels_of(calls), unit, 0.0).draw(unit)
@@ -36,12 +36,12 @@ test "each tag has a row, in order, and no other label does" (
 }
 
 test "with no tags, the table takes no room" {
-  listed = LineTable.new(labels_of([(Call { bearing: 0, distance: 1 }, :stacked)]), :feet, 850.0)
+  listed = LineTable.new(labels_of([(Course { bearing: 0, distance: 1 }, :stacked)]), :feet, 850.0)
   expect listed.height == 0.0 and listed.draw(:feet).text() == ""
 }
 
 test "rows run down and then across, in every column that fits" {
-  marks = LineTable.new(tags_of(12, Call { bearing: 0, distance: 70 }), :feet, 0.0).draw(:feet)
+  marks = LineTable.new(tags_of(12, Course { bearing: 0, distance: 70 }), :feet, 0.0).draw(:feet)
   columns = table_rows(marks.text()).chunks_by(row => row[0].start.x)
   expect columns.map(column => column.map(row => row[0].words).join(" "))
     == ["L1 L2 L3", "L4 L5 L6", "L7 L8", "L9 L10", "L11 L12"]
@@ -83,11 +83,14 @@ fn expect_laid_out(labels: [Label], unit: Unit) {
   }
 }
 
-test "rows keep apart and on the sheet, whatever they say" (calls: List<(Call, Form)>, unit: Unit) {
+test "rows keep apart and on the sheet, whatever they say" (
+  calls: List<(Course, Form)>,
+  unit: Unit,
+) {
   expect_laid_out(labels_of(calls), unit)
 }
 
 test "so do the widest rows and the narrowest, however many there are" {
-  call = Call { bearing: 1_000_000, distance: each(1, 8_999_999_999_999.999999) }
+  call = Course { bearing: 1_000_000, distance: each(1, 8_999_999_999_999.999999) }
   expect_laid_out(tags_of(each(1, 2, 3, 4, 5, 6, 7, 99, 100, 1001), call), each(Unit.all))
 }

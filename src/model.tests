@@ -3,7 +3,7 @@
 // meridian distances, as surveyors did by hand.
 import big { Integer }
 import vectors { Vec2, vec2 }
-import ./deed { Call }
+import ./deed { Course }
 
 // `steps` and `gap` are east and north, and the gap leads back to the beginning.
 pub data Survey { steps: List<Vec2<F64>>, gap: Vec2<F64>, perimeter: F64, area: F64 }
@@ -11,7 +11,7 @@ pub data Survey { steps: List<Vec2<F64>>, gap: Vec2<F64>, perimeter: F64, area: 
 const bits = 256
 const pi_digits = "31415926535897932384626433832795028841971693993751058209749445923078164062862089"
 
-pub fn survey(calls: [Call]) -> Survey {
+pub fn survey(calls: [Course]) -> Survey {
   zero = Integer.from_int(0)
   one_unit = Integer.from_int(1_000_000).shl(bits)
   var east = zero, north = zero, doubled_area = zero, perimeter = 0.0

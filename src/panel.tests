@@ -1,4 +1,4 @@
-import ./deed { Basis, Call }
+import ./deed { Basis, Course }
 import ./drawing
 
 // These are the widths of Times Bold and of Helvetica, whichever is wider, in thousandths of an em.
@@ -29,7 +29,7 @@ test "a title and a basis are written in full, on the sheet" (runs: List<(Glyph,
   page = drawing.drawn(Deed {
     title: words,
     basis: Basis { north: 0, name: words },
-    calls: [Call { bearing: 0, distance: 1 }],
+    calls: [Course { bearing: 0, distance: 1 }],
   })
 
   sheet_width = drawing.float(drawing.between(page, `width="`, `"`))

@@ -1,6 +1,6 @@
 // These tests read the finished SVG, since that's what the examiner sees.
 import ./bearing { Bearing }
-import ./deed { Basis, Call }
+import ./deed { Basis, Course }
 import ./drawing { between, drawn, elements, float, label_center, label_degrees, spots }
 import ./model
 import ./parcels { Side, Steps }
@@ -8,7 +8,7 @@ import ./parcels { Side, Steps }
 const square = "N 20 0 0 E 50\nS 70 0 0 E 50\nS 20 0 0 W 50\nN 70 0 0 W 50"
 
 fn deed_of(first: (Bearing, Side), rest: [(Bearing, Side)], north: Bearing) -> Deed {
-  calls = ([first][..] + rest).map(((way, distance)) => Call { bearing: way, distance })
+  calls = ([first][..] + rest).map(((way, distance)) => Course { bearing: way, distance })
   Deed { calls, basis: Basis { north } }
 }
 
@@ -59,7 +59,7 @@ test "an irregular parcel's gap is drawn and printed" (seed: Int, north: Bearing
 }
 
 test "one second or one millionth shows as a gap" (start: Bearing, a: Side, b: Side, at: u8) {
-  var calls = List.filled_by(4, i => Call {
+  var calls = List.filled_by(4, i => Course {
     bearing: bearing.turned(start, i * 324_000),
     distance: if i % 2 == 0 { a } else { b },
   })
@@ -135,7 +135,7 @@ test "the scale bar measures a call" (call: (Bearing, Side)) {
 }
 
 // Measures the plat as an examiner would, with only its scale bar and its north arrow.
-fn expect_drawn_to_scale(calls: [Call], north: Bearing) {
+fn expect_drawn_to_scale(calls: [Course], north: Bearing) {
   page = drawn(Deed { calls, basis: Basis { north } })
   (bar, boundary) = (spots(page, "scale-bar"), spots(page, "boundary"))
   stated = float(drawing.words_of(page, "scale").trim_suffix(" ft").replace(",", ""))

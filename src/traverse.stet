@@ -3,7 +3,7 @@ import vectors { Vec2, vec2 }
 import extra/space
 import ./bearing { Bearing }
 import ./closure
-import ./deed { Call, Deed }
+import ./deed { Course, Deed }
 
 // East and north of the point of beginning, in the deed's unit and on the deed's basis.
 pub type Point = Vec2<F64>
@@ -46,7 +46,7 @@ pub fn heading(direction: Bearing) -> Point {
 // Steps are added up in fixed point, so that rounding doesn't build up over a long description.
 const fixed_one = 1 << 60
 
-fn corners_of(calls: [Call]) -> List<Point> {
+fn corners_of(calls: [Course]) -> List<Point> {
   claim result.size == calls.size + 1
 
   var corners: List<Point> = [vec2(0.0, 0.0)]
