@@ -115,8 +115,17 @@ pub fn Deed.perimeter(self) -> Length { @calls.sum(call => call.distance) }
 
 pub fn to_float(length: Length) -> F64 { F64(length.units) / steps_per_unit }
 
-// Keeps every digit that the deed gave, and shows at least two decimal places.
-pub fn Unit.length_text(self, length: Length) -> Text {
+// A length is shown with every digit that the deed gave, and at least two decimal places.
+pub fn places(length: Length) -> Int {
+  var shown = 6, rest = length.units
+  while shown > 2 and rest % 10 == 0 { (shown, rest) = (shown - 1, rest / 10) }
+  shown
+}
+
+pub fn Unit.length_text(self, length: Length) -> Text { @length_text_like(length, length) }
+
+// Shows a length that was worked out from `source`, with as many places as that has.
+pub fn Unit.length_text_like(self, length: Length, source: Length) -> Text {
   digits = length.text()
-  "{digits[..max(digits.trim_end_chars("0").size, digits.size - 4)].with_commas()} {@symbol}"
+  "{digits[..digits.size - 6 + places(source)].with_commas()} {@symbol}"
 }
