@@ -1,15 +1,12 @@
 // Finds where a boundary crosses itself. That's the usual sign of a call in the wrong quadrant, and
 // it spoils the area, since loops that run opposite ways cancel.
-import vectors { Vec3 }
-import extra/space
 import extra/space/bvh
 import ./enclosure
+import ./segment { Segment }
 import ./traverse { Point, Traverse }
 
 // These count calls from 1. `later` is none for the line across the gap.
 pub data Crossing { earlier: Int, later: Int? }
-
-type Segment { from: Point, to: Point }
 
 // A last call that overshoots a little may cut across the first. That's only the misclosure over
 // again, so it's let pass if the loop that it makes is under this share of the area.
@@ -28,13 +25,13 @@ pub fn first(walked: Traverse) -> Crossing? {
   }
 
   tolerance = length_of(corners) * rounding_share
-  tree = bvh.new(segments.map(segment => segment.bounds()))
+  tree = bvh.new(segments.map(side => side.bounds()))
   var nearby = List<Int>()
-  for i, segment in segments {
-    tree.query_box(segment.bounds(), edit nearby)
+  for i, side in segments {
+    tree.query_box(side.bounds(), edit nearby)
     nearby.retain(j => {
       j > i
-        and segment.crossing(segments[j], tolerance) is some(point)
+        and meeting(side, segments[j], tolerance) is some(point)
         and not (i == 0 and j == calls - 1 and is_overshoot(walked, point))
     })
 
@@ -58,7 +55,7 @@ fn without_overshoot(walked: Traverse, tolerance: F64) -> List<Point> {
   calls = corners.size - 1
   leaving = Segment { from: corners[0], to: corners[1] }
   arriving = Segment { from: corners[calls - 1], to: corners[calls] }
-  point = leaving.crossing(arriving, tolerance) else return corners
+  point = meeting(leaving, arriving, tolerance) else return corners
   corners[1..calls] + [point]
 }
 
@@ -72,19 +69,15 @@ fn is_overshoot(walked: Traverse, point: Point) -> Bool {
   loop_area < walked.area * overshoot_share
 }
 
-fn Segment.bounds(self) -> space.Bounds<F64> {
-  space.Bounds.from_points([Vec3.of(@from, 0.0), Vec3.of(@to, 0.0)])
+fn meeting(side: Segment, other: Segment, tolerance: F64) -> Point? {
+  _ = try cut_of(other, side, tolerance)
+  other.from.mix(other.to, try cut_of(side, other, tolerance))
 }
 
-fn Segment.crossing(self, other: Segment, tolerance: F64) -> Point? {
-  _ = try other.cut_of(self, tolerance)
-  other.from.mix(other.to, try @cut_of(other, tolerance))
-}
-
-// Returns the fraction of `other` at which this segment's line, extended, passes between its ends.
-fn Segment.cut_of(self, other: Segment, tolerance: F64) -> F64? {
-  way = try (@to - @from).normalize()
-  (start, end) = (way.cross(other.from - @from), way.cross(other.to - @from))
+// Returns the fraction of `other` at which `side`'s line, extended, passes between its ends.
+fn cut_of(side: Segment, other: Segment, tolerance: F64) -> F64? {
+  way = try (side.to - side.from).normalize()
+  (start, end) = (way.cross(other.from - side.from), way.cross(other.to - side.from))
   if min(start, end) < -tolerance and max(start, end) > tolerance {
     start / (start - end)
   } else {
