@@ -1,4 +1,5 @@
 import ./deed { Distance }
+import ./parcels
 
 type Side = Distance where it <= 1_000_000
 
@@ -52,7 +53,8 @@ test "six calls of which no fewer close are found to close" {
 }
 
 test "a 3-4-5 triangle can't close on whole seconds" {
-  expect not is_exact(deed.read("N 0 0 0 E 300\nN 90 0 0 E 400\nS 53 07 48 W 500").calls)
+  calls = deed.read("N 0 0 0 E 300\nN 90 0 0 E 400\nS 53 07 48 W 500").calls
+  expect not is_exact(calls.map(call => parcels.course_of(call)))
 }
 
 // With so few short calls, a real gap is far larger than the floats' error.

@@ -1,6 +1,6 @@
 import random
 import ./bearing { Bearing }
-import ./deed { Course, Deed, Length }
+import ./deed { Call, Deed, Length }
 import ./parcels
 
 fn first_in(source: Str) -> Crossing? { first(traverse.walk(deed.read(source))) }
@@ -21,7 +21,7 @@ test "a slight overshoot of the first call is let pass, and a large one isn't" {
 test "rounding doesn't make a closed or retraced boundary cross" (start: Bearing) {
   // This is a triangle with a spur that goes out and back from one corner.
   calls = [0, 17, 197, 120, 240].map(degrees => {
-    Course { bearing: bearing.turned(start, degrees * 3600), distance: 33.33 }
+    parcels.line(bearing.turned(start, degrees * 3600), 33.33)
   })
 
   expect first(traverse.walk(Deed { calls })) is none
@@ -71,7 +71,7 @@ test "an overshoot of any size up to a foot leaves a square mile's area trusted"
   (short, over) = (Length.units(10.pow(each(0..=6))), Length.units(10.pow(each(0..=6))))
   distances: [Length; 4] = [5280, 5280, 5280 - short, 5280 + over]
   calls = List.filled_by(4, i => {
-    Course { bearing: bearing.turned(start, i * 324_000), distance: distances[i] }
+    parcels.line(bearing.turned(start, i * 324_000), distances[i])
   })
 
   walked = traverse.walk(Deed { calls })

@@ -19,10 +19,12 @@ pub table Unit | symbol: Str | land_unit: Str | squares_per_land_unit: F64 {
 // A straight run, which is what a straight call gives.
 pub data Course { bearing: Bearing, distance: Distance }
 
+pub type Call = | line(Course)
+
 // `north` is the true bearing of the direction that the deed calls north.
 pub data Basis { north: Bearing, name: Text? = none }
 
-pub data Deed { title: Text? = none, unit: Unit = :feet, basis: Basis? = none, calls: List<Course> }
+pub data Deed { title: Text? = none, unit: Unit = :feet, basis: Basis? = none, calls: List<Call> }
   where calls.size > 0
 
 pub table Problem | message: Str {
@@ -53,7 +55,7 @@ type Draft {
   title: Text? = none,
   unit: Unit? = none,
   basis: Basis? = none,
-  calls: List<Course> = [],
+  calls: List<Call> = [],
   perimeter: Length = 0,
 }
 
@@ -73,7 +75,7 @@ const other_line_ends = ["\r", "\u{b}", "\u{c}", "\u{85}", "\u{2028}", "\u{2029}
 fn Draft.add_line(edit self, line: Str) {
   if other_line_ends.any(end => line.contains(end)) { fail Problem.bad_line_end }
   if line.is_empty() or line.starts_with("#") { return }
-  (field, some(value)) = line.cut(':') else return @add_call(read_call(line))
+  (field, some(value)) = line.cut(':') else return @add_call(:line(read_course(line)))
 
   match field.trim() {
     "title" => set_once(edit @title, "{value.trim()}")
@@ -83,9 +85,9 @@ fn Draft.add_line(edit self, line: Str) {
   }
 }
 
-fn Draft.add_call(edit self, call: Course) {
-  if call.distance > max_perimeter - @perimeter { fail Problem.too_long }
-  @perimeter += call.distance
+fn Draft.add_call(edit self, call: Call) {
+  if call.length() > max_perimeter - @perimeter { fail Problem.too_long }
+  @perimeter += call.length()
   @calls.push(call)
 }
 
@@ -95,7 +97,7 @@ fn set_once<T>(edit field: T?, take value: T) {
 }
 
 // The bearing runs through its E or W, and the distance is the rest of the line.
-fn read_call(line: Str) -> Course {
+fn read_course(line: Str) -> Course {
   side = line.bytes.find_where(byte => byte is 'E' | 'W') else fail Problem.bad_bearing
   direction = bearing.read(line[..side + 1]) else fail Problem.bad_bearing
   length = Length.read(line[side + 1..].trim()) else fail Problem.bad_distance
@@ -109,9 +111,17 @@ fn read_basis(value: Str) -> Basis {
   Basis { north }
 }
 
+pub fn Call.course(self) -> Course {
+  match self {
+    :line(course) => course
+  }
+}
+
+pub fn Call.length(self) -> Length { @course().distance }
+
 pub fn Deed.heading(self) -> Text { @title else "Plat sketch" }
 
-pub fn Deed.perimeter(self) -> Length { @calls.sum(call => call.distance) }
+pub fn Deed.perimeter(self) -> Length { @calls.sum(call => call.length()) }
 
 pub fn to_float(length: Length) -> F64 { F64(length.units) / steps_per_unit }
 

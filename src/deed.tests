@@ -14,12 +14,12 @@ test "a description is read with its title, unit and basis" {
     title: "Lot 4: the mill seat",
     unit: :chains,
     basis: Basis { north: 1_283_400, name: "magnetic north, 1887" },
-    calls: [Course { bearing: 163_800, distance: 12.5 }, Course { bearing: 648_001, distance: 7 }],
+    calls: [parcels.line(163_800, 12.5), parcels.line(648_001, 7)],
   }
 }
 
 test "only the calls are needed" {
-  expect read("N 0 0 0 E 1") == Deed { unit: :feet, calls: [Course { bearing: 0, distance: 1 }] }
+  expect read("N 0 0 0 E 1") == Deed { unit: :feet, calls: [parcels.line(0, 1)] }
   expect read("title: Lot 4\n") fails :no_calls
 }
 
@@ -66,7 +66,9 @@ test "every call that's written is read, or else the description is refused" (
   position: u8,
 ) {
   calls = parcels.calls_of(steps)
-  var lines = calls.map(call => "{bearing.text(call.bearing)} {call.distance}\n")
+  var lines = calls.map(
+    call => "{bearing.text(parcels.course_of(call).bearing)} {parcels.course_of(call).distance}\n"
+  )
   line_end = each(line_ends)
   words = each("", "# Tract 2", "title: Lot 4", "unit: feet", "basis: N 1 0 0 E, magnetic")
   lines.insert(Int(position) % calls.size, "{words}{line_end}")

@@ -1,7 +1,7 @@
 // An enlargement of a gap that's too short to make out on the map.
 import markup
 import vectors { vec2 }
-import ./deed { Course }
+import ./deed { Call }
 import ./sheet { Spot, View }
 import ./svg
 import ./traverse { Gap }
@@ -14,14 +14,16 @@ const shown_length = 56.0
 pub fn is_needed(gap: Gap, view: View) -> Bool { gap.length * view.pixels_per_unit < 25.0 }
 
 // Draws the gap between the end of the last call and the start of the first, turned as on the map.
-pub fn draw(gap: Gap, calls: [Course], view: View, center: Spot) -> Html {
+pub fn draw(gap: Gap, calls: [Call], view: View, center: Spot) -> Html {
   half = view.heading(gap.bearing) * (shown_length / 2.0)
   (end, beginning) = (center - half, center + half)
   (first, last) = (calls[0], calls[calls.size - 1])
   pixels_per_unit = shown_length / gap.length
   times = (pixels_per_unit / view.pixels_per_unit).to_fixed(0).with_commas()
-  leaving = view.heading(first.bearing) * (deed.to_float(first.distance) * pixels_per_unit)
-  arriving = view.heading(last.bearing) * (deed.to_float(last.distance) * pixels_per_unit)
+  leaving = view.heading(first.course().bearing)
+    * (deed.to_float(first.course().distance) * pixels_per_unit)
+  arriving =
+    view.heading(last.course().bearing) * (deed.to_float(last.course().distance) * pixels_per_unit)
   Html.join([
     svg.circle("detail-rim", center, radius),
     svg.line("detail-first", [beginning, beginning + cut_at_rim(half, leaving)]),

@@ -2,7 +2,8 @@
 // The land inside one can be found by counting squares.
 import random
 import ./bearing { Bearing }
-import ./deed { Course, Length }
+import ./deed { Call, Length }
+import ./parcels
 
 // A leg runs a whole number of squares, and `quarter` counts quarter turns from the grid's north.
 pub data Leg { quarter: Int, squares: Int }
@@ -32,11 +33,13 @@ pub fn by_single_squares(legs: [Leg]) -> List<Leg> {
 }
 
 // A square is 10 feet on a side.
-pub fn calls_of(legs: [Leg], north: Bearing) -> List<Course> {
-  legs.map(leg => Course {
-    bearing: bearing.turned(north, leg.quarter * 324_000),
-    distance: Length.units(leg.squares * 10_000_000),
-  })
+pub fn calls_of(legs: [Leg], north: Bearing) -> List<Call> {
+  legs.map(
+    leg => parcels.line(
+      bearing.turned(north, leg.quarter * 324_000),
+      Length.units(leg.squares * 10_000_000),
+    )
+  )
 }
 
 // Returns how many times the boundary goes around each square that it encloses, which is below zero

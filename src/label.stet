@@ -2,7 +2,7 @@
 import markup
 import vectors { Vec2, vec2 }
 import ./bearing { Bearing, half_turn, quarter_turn }
-import ./deed { Course, Unit }
+import ./deed { Call, Unit }
 import ./sheet { Spot }
 import ./svg
 
@@ -55,15 +55,15 @@ pub spec fn Position.is_tied_to(self, middle: Spot) -> Bool {
 }
 
 // `number` is the call's place in the deed, counting from 1.
-pub data Label { number: Int, call: Course, angle: Angle, position: Position }
+pub data Label { number: Int, call: Call, angle: Angle, position: Position }
 
 pub fn Label.is_tag(self) -> Bool { @position.style.form is :tag }
 
 pub fn tag_text(number: Int) -> Text { "L{number}" }
 
 // Whether this is the call's label, upright and along its line once that's turned to the basis.
-pub spec fn Label.is_for(self, call: Course, north: Bearing) -> Bool {
-  line = (call.bearing + north) % 1_296_000
+pub spec fn Label.is_for(self, call: Call, north: Bearing) -> Bool {
+  line = (call.course().bearing + north) % 1_296_000
   @call == call
     and -90 < @angle <= 90
     and (reads_toward(@angle, line)
@@ -75,12 +75,12 @@ pub spec fn Label.is_for(self, call: Course, north: Bearing) -> Bool {
 pub const bearing_ems = 7.2
 pub fn tag_ems(number: Int) -> F64 { 0.58 * F64(tag_text(number).size) }
 
-pub fn distance_ems(call: Course, unit: Unit) -> F64 {
-  0.54 * F64(unit.length_text(call.distance).size)
+pub fn distance_ems(call: Call, unit: Unit) -> F64 {
+  0.54 * F64(unit.length_text(call.course().distance).size)
 }
 
 // Returns the width and height of a call's label.
-pub fn Style.extent(self, number: Int, call: Course, unit: Unit) -> Vec2<F64> {
+pub fn Style.extent(self, number: Int, call: Call, unit: Unit) -> Vec2<F64> {
   ems = match @form {
     :one_row => vec2(bearing_ems + 0.5 + distance_ems(call, unit), 1.1)
     :stacked => vec2(max(bearing_ems, distance_ems(call, unit)), 2.2)
@@ -101,13 +101,14 @@ pub fn Label.draw(self, unit: Unit) -> Html {
   claim if @is_tag() {
     svg.has(result, svg.escaped(tag_text(@number)))
   } else {
-    svg.has(result, svg.escaped(bearing.text(@call.bearing)))
-      and svg.has(result, svg.escaped(unit.length_text(@call.distance)))
+    svg.has(result, svg.escaped(bearing.text(@call.course().bearing)))
+      and svg.has(result, svg.escaped(unit.length_text(@call.course().distance)))
   }
 
   claim if @position.leader is some((from, to)) { svg.has(result, svg.line("leader", [from, to])) }
 
-  (direction, distance) = (bearing.text(@call.bearing), unit.length_text(@call.distance))
+  (direction, distance) =
+    (bearing.text(@call.course().bearing), unit.length_text(@call.course().distance))
   words: Html = match @position.style.form {
     :one_row => "<tspan y='0.35em'>{direction}\u{2002}{distance}</tspan>"
     :stacked =>

@@ -1,4 +1,6 @@
+import ./deed { Course }
 import ./drawing { ems }
+import ./parcels
 
 test "a line and its reverse have the same angle" {
   (degrees, expected) = each((0, 90), (30, -60), (90, 0), (150, 60))
@@ -17,13 +19,13 @@ test "a label's words fit the space that's kept for them" (number: u32, call: Co
     (Form.one_row, direction + 0.5 + distance),
     (Form.tag, ems("L{number}")),
   )
-  expect Style { font_size: 10.0, form }.extent(number, call, unit).x >= width * 10.0
+  expect Style { font_size: 10.0, form }.extent(number, :line(call), unit).x >= width * 10.0
 }
 
 test "a tag gives only its call's number" {
   tag = Label {
     number: 12,
-    call: Course { bearing: 0, distance: 5 },
+    call: parcels.line(0, 5),
     angle: 90,
     position: Position { center: vec2(30.0, 40.0), style: Style { font_size: 8.0, form: :tag } },
   }

@@ -2,7 +2,7 @@
 // angle never does, and it's never left out.
 import vectors { vec2 }
 import ./bearing { quarter_turn }
-import ./deed { Course, Deed, Unit }
+import ./deed { Call, Deed, Unit }
 import ./label { FontSize, Form, Label, LegibleSize, Position, Style }
 import ./occupancy { Block, MayCross, Occupancy }
 import ./sheet { Spot, Step, View }
@@ -59,7 +59,8 @@ pub fn place_labels(description: Deed, view: View, beginning_tag: Block) -> List
   claim every i, placed in result {
     placed.number == i + 1
       and placed.call == description.calls[i]
-      and placed.angle == label.upright_angle(bearing.turned(placed.call.bearing, view.north))
+      and placed.angle
+        == label.upright_angle(bearing.turned(placed.call.course().bearing, view.north))
   }
 
   claim every i, placed in result { placed.position.is_tied_to(view.middle(i)) }
@@ -69,7 +70,7 @@ pub fn place_labels(description: Deed, view: View, beginning_tag: Block) -> List
   positions = arrange(lines_of(description.calls, view), description.unit, inked)
   var labels = List<Label>()
   for i, call in description.calls {
-    angle = label.upright_angle(bearing.turned(call.bearing, view.north))
+    angle = label.upright_angle(bearing.turned(call.course().bearing, view.north))
     labels.push(Label { number: i + 1, call, angle, position: positions[i] })
   }
 
@@ -77,10 +78,10 @@ pub fn place_labels(description: Deed, view: View, beginning_tag: Block) -> List
 }
 
 // A call as it lies on the sheet. `along` and `outward` have a length of 1.
-type Line { number: Int, call: Course, middle: Spot, length: F64, along: Step, outward: Step }
+type Line { number: Int, call: Call, middle: Spot, length: F64, along: Step, outward: Step }
   claim sheet.is_inside(@middle, 100.0)
 
-fn lines_of(calls: [Course], view: View) -> List<Line> {
+fn lines_of(calls: [Call], view: View) -> List<Line> {
   require view.corners.size == calls.size + 1
   claim result.size == calls.size
   claim every i, line in result { identical(line.middle, view.middle(i)) }
@@ -93,8 +94,8 @@ fn lines_of(calls: [Course], view: View) -> List<Line> {
     call: calls[i],
     middle: view.middle(i),
     length: (view.corners[i + 1] - view.corners[i]).length(),
-    along: view.heading(calls[i].bearing),
-    outward: view.heading(bearing.turned(calls[i].bearing, turn)),
+    along: view.heading(calls[i].course().bearing),
+    outward: view.heading(bearing.turned(calls[i].course().bearing, turn)),
   })
 }
 

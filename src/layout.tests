@@ -1,3 +1,5 @@
+import ./parcels
+
 fn labels_of(description: Deed) -> List<Label> {
   view = View.fit(traverse.walk(description).corners, 0)
   place_labels(description, view, place_beginning_tag(view))
@@ -5,14 +7,15 @@ fn labels_of(description: Deed) -> List<Label> {
 
 fn regular_polygon(sides: Int) -> Deed {
   turn = bearing.full_turn / sides
-  Deed { calls: List.filled_by(sides, i => Course { bearing: i * turn, distance: 100 }) }
+  Deed { calls: List.filled_by(sides, i => parcels.line(i * turn, 100)) }
 }
 
 // Two rectangles are apart if their shadows are, along a side of one or the other.
 fn overlap(a: Label, b: Label) -> Bool {
   blocks = [a, b].map(placed => {
     extent = placed.position.style.extent(placed.number, placed.call, :feet)
-    along = traverse.heading(bearing.turned(bearing.half_turn, -placed.call.bearing))
+    along =
+      traverse.heading(bearing.turned(bearing.half_turn, -parcels.course_of(placed.call).bearing))
     Block { center: placed.position.center, along, width: extent.x, height: extent.y }
   })
 

@@ -93,12 +93,12 @@ fn heading(top: F64) -> Html {
 
 fn Row.draw(self, unit: Unit) -> Html {
   claim svg.has(result, svg.escaped(label.tag_text(@tag.number)))
-  claim svg.has(result, svg.escaped(bearing.text(@tag.call.bearing)))
-  claim svg.has(result, svg.escaped(unit.length_text(@tag.call.distance)))
+  claim svg.has(result, svg.escaped(bearing.text(@tag.call.course().bearing)))
+  claim svg.has(result, svg.escaped(unit.length_text(@tag.call.course().distance)))
 
   tag = cell(@start.x, label.tag_text(@tag.number))
-  direction = cell(@bearing_x, bearing.text(@tag.call.bearing))
-  distance = cell(@distance_x, unit.length_text(@tag.call.distance))
+  direction = cell(@bearing_x, bearing.text(@tag.call.course().bearing))
+  distance = cell(@distance_x, unit.length_text(@tag.call.course().distance))
   "<text class='table-row' x='{svg.number(@start.x)}' y='{svg.number(@start.y)}' font-size='{font_size}'>{tag} {direction} {distance}</text>\n"
 }
 

@@ -5,7 +5,7 @@ import ./label { Form, Position, Style }
 fn labels_of(calls: [(Course, Form)]) -> List<Label> {
   List.filled_by(calls.size, i => Label {
     number: i + 1,
-    call: calls[i].0,
+    call: :line(calls[i].0),
     angle: 0,
     position: Position {
       center: sheet.map_center,

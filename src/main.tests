@@ -94,8 +94,11 @@ test "a description that comes by standard input isn't overwritten" with scenari
 }
 
 test "no description is overwritten, wherever the calls come from" (seed: Int) with scenarios {
-  kept =
-    parcels.irregular(seed).map(call => "{bearing.text(call.bearing)} {call.distance}\n").join("")
+  kept = parcels.irregular(seed)
+    .map(
+      call => "{bearing.text(parcels.course_of(call).bearing)} {parcels.course_of(call).distance}\n"
+    )
+    .join("")
   with_tool(() => {
     write_file("kept", kept)
     result = run_command("{each("kept", "./kept", "lot", "-")} kept", input: each(kept, lot))

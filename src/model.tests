@@ -3,7 +3,8 @@
 // meridian distances, as surveyors did by hand.
 import big { Integer }
 import vectors { Vec2, vec2 }
-import ./deed { Course }
+import ./deed { Call }
+import ./parcels
 
 // `steps` and `gap` are east and north, and the gap leads back to the beginning.
 pub data Survey { steps: List<Vec2<F64>>, gap: Vec2<F64>, perimeter: F64, area: F64 }
@@ -11,18 +12,21 @@ pub data Survey { steps: List<Vec2<F64>>, gap: Vec2<F64>, perimeter: F64, area: 
 const bits = 256
 const pi_digits = "31415926535897932384626433832795028841971693993751058209749445923078164062862089"
 
-pub fn survey(calls: [Course]) -> Survey {
+pub fn survey(calls: [Call]) -> Survey {
   zero = Integer.from_int(0)
   one_unit = Integer.from_int(1_000_000).shl(bits)
   var east = zero, north = zero, doubled_area = zero, perimeter = 0.0
   var steps = List<Vec2<F64>>()
   for call in calls {
-    (sine, cosine) = sine_and_cosine(call.bearing)
-    (departure, latitude) = (sine.mul_int(call.distance.units), cosine.mul_int(call.distance.units))
+    (sine, cosine) = sine_and_cosine(parcels.course_of(call).bearing)
+    (departure, latitude) = (
+      sine.mul_int(parcels.course_of(call).distance.units),
+      cosine.mul_int(parcels.course_of(call).distance.units),
+    )
     doubled_area = doubled_area.add(east.mul_int(2).add(departure).mul(latitude))
     (east, north) = (east.add(departure), north.add(latitude))
     steps.push(vec2(ratio(departure, one_unit), ratio(latitude, one_unit)))
-    perimeter += F64(call.distance)
+    perimeter += F64(parcels.course_of(call).distance)
   }
 
   // The line across the gap counts as one more call.

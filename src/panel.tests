@@ -1,5 +1,6 @@
-import ./deed { Basis, Course }
+import ./deed { Basis, Call }
 import ./drawing
+import ./parcels
 
 // These are the widths of Times Bold and of Helvetica, whichever is wider, in thousandths of an em.
 table Glyph | text: Str | width: Int {
@@ -29,7 +30,7 @@ test "a title and a basis are written in full, on the sheet" (runs: List<(Glyph,
   page = drawing.drawn(Deed {
     title: words,
     basis: Basis { north: 0, name: words },
-    calls: [Course { bearing: 0, distance: 1 }],
+    calls: [parcels.line(0, 1)],
   })
 
   sheet_width = drawing.float(drawing.between(page, `width="`, `"`))

@@ -3,7 +3,7 @@ import math { tau }
 import random
 import vectors { Vec2, vec2 }
 import ./bearing { Bearing }
-import ./deed { Course, Distance, Length }
+import ./deed { Call, Course, Distance, Length }
 
 // Two crowded deeds, which each follow a creek.
 pub const farm: Str = embed "../examples/farm.deed"
@@ -14,13 +14,17 @@ pub type Side = Distance where it <= 1_000_000
 // Calls that go anywhere at all. They may cross, retrace, or differ in size a trillion times.
 pub type Steps = List<(Bearing, Side)> where it.size > 0
 
-pub fn calls_of(steps: [(Bearing, Side)]) -> List<Course> {
-  steps.map(((way, distance)) => Course { bearing: way, distance })
+pub fn line(way: Bearing, distance: Distance) -> Call { :line(Course { bearing: way, distance }) }
+
+pub fn course_of(call: Call) -> Course { call.course() }
+
+pub fn calls_of(steps: [(Bearing, Side)]) -> List<Call> {
+  steps.map(((way, distance)) => line(way, distance))
 }
 
 // A parcel of 4 to 16 corners at uneven distances from a point inside it, so it's usually concave
 // and never crosses itself. It's from about ten feet to twenty miles across.
-pub fn irregular(seed: Int) -> List<Course> {
+pub fn irregular(seed: Int) -> List<Call> {
   var rng = random.new(seed)
   (count, radius) = (4 + rng.below(13), (10.0).pow(1.0 + 3.7 * rng.float()))
   start = rng.float() * tau
@@ -34,7 +38,7 @@ pub fn irregular(seed: Int) -> List<Course> {
 
 // A tract with three straight sides, whose fourth follows a creek in `bends` short calls. The creek
 // wanders up to 80 degrees either way, so it never crosses itself.
-pub fn creek(seed: Int, bends: Int) -> List<Course> {
+pub fn creek(seed: Int, bends: Int) -> List<Call> {
   var rng = random.new(seed)
   var corners: List<Vec2<F64>> = [vec2(0.0, 0.0)]
   for i in 0..bends {
@@ -50,14 +54,11 @@ pub fn creek(seed: Int, bends: Int) -> List<Course> {
 
 // Describes corners as a surveyor would, to the second and the hundredth. So the calls nearly
 // close.
-fn surveyed(corners: [Vec2<F64>]) -> List<Course> {
+fn surveyed(corners: [Vec2<F64>]) -> List<Call> {
   List.filled_by(corners.size, i => {
     step = corners[(i + 1) % corners.size] - corners[i]
     seconds = whole(step.x.atan2(step.y).to_degrees() * 3600.0)
-    Course {
-      bearing: seconds.floor_mod(1_296_000),
-      distance: Length.units(whole(step.length() * 100.0) * 10_000),
-    }
+    line(seconds.floor_mod(1_296_000), Length.units(whole(step.length() * 100.0) * 10_000))
   })
 }
 
@@ -66,7 +67,7 @@ fn whole(value: F64) -> Int { value.round().to_int() else panic("a parcel is fin
 test "most irregular parcels are concave" {
   concave = List.filled_by(100, seed => irregular(seed)).count(calls => {
     turns = List.filled_by(calls.size - 1, i => {
-      (calls[i + 1].bearing - calls[i].bearing).floor_mod(1_296_000) < 648_000
+      (course_of(calls[i + 1]).bearing - course_of(calls[i]).bearing).floor_mod(1_296_000) < 648_000
     })
 
     turns.has(true) and turns.has(false)

@@ -2,14 +2,14 @@
 // their own lines.
 import vectors { vec2 }
 import ./bearing { Bearing }
-import ./deed { Basis, Course, Deed, Length }
+import ./deed { Basis, Call, Deed, Length }
 import ./drawing { Written }
 import ./parcels { Steps }
 import ./sheet { Spot }
 
 type Bends = Int where 5 <= it <= 120
 
-fn labels_of(calls: [Course], north: Bearing) -> List<Written> {
+fn labels_of(calls: [Call], north: Bearing) -> List<Written> {
   drawing.written_labels(Deed { calls, basis: Basis { north } })
 }
 
@@ -137,8 +137,8 @@ test "a call with room beside its line keeps its full label" (
 ) {
   // A knot of short calls crowds the plat, at any corner of the parcel.
   calls = parcels.irregular(seed)
-  step = Length.units(calls[0].distance.units / 1000)
-  knot = List.filled_by(40 + Int(bends), i => Course { bearing: i % 4 * 324_000, distance: step })
+  step = Length.units(parcels.course_of(calls[0]).distance.units / 1000)
+  knot = List.filled_by(40 + Int(bends), i => parcels.line(i % 4 * 324_000, step))
   at = Int(bends) % calls.size
   labels = labels_of(calls[..at] + knot + calls[at..], north)
   expect labels.any(label => label.is_tag)

@@ -1,6 +1,6 @@
 // These tests read the finished SVG, since that's what the examiner sees.
 import ./bearing { Bearing }
-import ./deed { Basis, Course }
+import ./deed { Basis, Call }
 import ./drawing { between, drawn, elements, float, label_center, label_degrees, spots }
 import ./model
 import ./parcels { Side, Steps }
@@ -8,7 +8,7 @@ import ./parcels { Side, Steps }
 const square = "N 20 0 0 E 50\nS 70 0 0 E 50\nS 20 0 0 W 50\nN 70 0 0 W 50"
 
 fn deed_of(first: (Bearing, Side), rest: [(Bearing, Side)], north: Bearing) -> Deed {
-  calls = ([first][..] + rest).map(((way, distance)) => Course { bearing: way, distance })
+  calls = ([first][..] + rest).map(((way, distance)) => parcels.line(way, distance))
   Deed { calls, basis: Basis { north } }
 }
 
@@ -59,20 +59,20 @@ test "an irregular parcel's gap is drawn and printed" (seed: Int, north: Bearing
 }
 
 test "one second or one millionth shows as a gap" (start: Bearing, a: Side, b: Side, at: u8) {
-  var calls = List.filled_by(4, i => Course {
-    bearing: bearing.turned(start, i * 324_000),
-    distance: if i % 2 == 0 { a } else { b },
+  var calls = List.filled_by(4, i => {
+    parcels.line(bearing.turned(start, i * 324_000), if i % 2 == 0 { a } else { b })
   })
 
   expect elements(drawn(Deed { calls }), "gap-ring").is_empty()
 
-  edit slip = calls[at % 4]
+  var slip = parcels.course_of(calls[at % 4])
   if each(true, false) {
     slip.bearing = bearing.turned(slip.bearing, 1)
   } else {
     slip.distance += 0.000001
   }
 
+  calls[at % 4] = :line(slip)
   expect_gap_is_shown(Deed { calls })
 }
 
@@ -135,7 +135,7 @@ test "the scale bar measures a call" (call: (Bearing, Side)) {
 }
 
 // Measures the plat as an examiner would, with only its scale bar and its north arrow.
-fn expect_drawn_to_scale(calls: [Course], north: Bearing) {
+fn expect_drawn_to_scale(calls: [Call], north: Bearing) {
   page = drawn(Deed { calls, basis: Basis { north } })
   (bar, boundary) = (spots(page, "scale-bar"), spots(page, "boundary"))
   stated = float(drawing.words_of(page, "scale").trim_suffix(" ft").replace(",", ""))
@@ -194,7 +194,10 @@ fn expect_one_label_for_each_call(description: Deed) {
   var listed = List<List<Text>>()
   for i, call in description.calls {
     // A tag stands for its row in the table, which then has the words in place of the map.
-    words = [bearing.text(call.bearing), description.unit.length_text(call.distance)]
+    words = [
+      bearing.text(parcels.course_of(call).bearing),
+      description.unit.length_text(parcels.course_of(call).distance),
+    ]
     if drawing.label_words(written[i]) == ["L{i + 1}"] {
       listed.push(["L{i + 1}", words[0], words[1]])
     } else {

@@ -1,13 +1,14 @@
-import ./deed { Course, Deed, Distance }
+import ./deed { Call, Deed, Distance }
+import ./parcels
 
 type Side = Distance where it <= 1_000_000
 
-fn view_of(calls: [Course], north: Bearing) -> View {
+fn view_of(calls: [Call], north: Bearing) -> View {
   View.fit(traverse.walk(Deed { calls }).corners, north)
 }
 
 test "a basis east of true north turns the parcel clockwise" {
-  due_north = [Course { bearing: 0, distance: 10 }]
+  due_north = [parcels.line(0, 10)]
   expect view_of(due_north, 0).corners == [vec2(425.0, 740.0), vec2(425.0, 110.0)]
   expect view_of(due_north, bearing.quarter_turn).corners
     == [vec2(110.0, 425.0), vec2(740.0, 425.0)]
@@ -18,10 +19,11 @@ test "each call is drawn to scale along its heading, inside the map" (
   north: Bearing,
 ) {
   if steps.is_empty() { return }
-  calls = steps.map(((way, distance)) => Course { bearing: way, distance })
+  calls = steps.map(((way, distance)) => parcels.line(way, distance))
   view = view_of(calls, north)
   for i, call in calls {
-    step = view.heading(call.bearing) * deed.to_float(call.distance) * view.pixels_per_unit
+    step = view.heading(parcels.course_of(call).bearing)
+      * deed.to_float(parcels.course_of(call).distance) * view.pixels_per_unit
     expect (view.corners[i] + step - view.corners[i + 1]).length() < 1e-6
   }
 
@@ -30,7 +32,7 @@ test "each call is drawn to scale along its heading, inside the map" (
 
 // A View and a Step are checked as they're made, and these show that a real deed passes the checks.
 test "every bearing has a step of one pixel" {
-  view = view_of([Course { bearing: 0, distance: 1 }], 0)
+  view = view_of([parcels.line(0, 1)], 0)
   var worst = 0.0
   for way in 0..bearing.full_turn { worst = max(worst, (view.heading(way).length() - 1.0).abs()) }
   expect worst < 1e-15
@@ -38,11 +40,8 @@ test "every bearing has a step of one pixel" {
 
 test "the shortest and the longest calls fit the map" (way: Bearing, north: Bearing) {
   calls = [
-    Course { bearing: way, distance: each(0.000001, 4_500_000_000_000) },
-    Course {
-      bearing: bearing.turned(way, each(0, 324_000, 648_000)),
-      distance: each(0.000001, 4_500_000_000_000),
-    },
+    parcels.line(way, each(0.000001, 4_500_000_000_000)),
+    parcels.line(bearing.turned(way, each(0, 324_000, 648_000)), each(0.000001, 4_500_000_000_000)),
   ]
   expect view_of(calls, north).corners.all(corner => is_inside(corner, 109.999))
 }

@@ -3,7 +3,7 @@ import vectors { Vec2, vec2 }
 import extra/space
 import ./bearing { Bearing }
 import ./closure
-import ./deed { Course, Deed }
+import ./deed { Call, Deed }
 
 // East and north of the point of beginning, in the deed's unit and on the deed's basis.
 pub type Point = Vec2<F64>
@@ -25,10 +25,10 @@ pub fn walk(description: Deed) -> Traverse {
   claim result.corners.size == description.calls.size + 1
 
   // However small the floats make a gap, only an exact closure is called zero.
-  claim (result.misclosure is :zero) == closure.closes(description.calls)
+  claim (result.misclosure is :zero) == closure.closes(description.calls.map(call => call.course()))
 
   corners = corners_of(description.calls)
-  misclosure = if closure.is_exact(description.calls) {
+  misclosure = if closure.is_exact(description.calls.map(call => call.course())) {
     Misclosure.zero
   } else {
     measure_gap(corners[corners.size - 1], deed.to_float(description.perimeter()))
@@ -46,15 +46,15 @@ pub fn heading(direction: Bearing) -> Point {
 // Steps are added up in fixed point, so that rounding doesn't build up over a long description.
 const fixed_one = 1 << 60
 
-fn corners_of(calls: [Course]) -> List<Point> {
+fn corners_of(calls: [Call]) -> List<Point> {
   claim result.size == calls.size + 1
 
   var corners: List<Point> = [vec2(0.0, 0.0)]
   var east: i128 = 0, north: i128 = 0
   for call in calls {
-    step = heading(call.bearing)
-    east += to_fixed_point(step.x) * call.distance.units
-    north += to_fixed_point(step.y) * call.distance.units
+    step = heading(call.course().bearing)
+    east += to_fixed_point(step.x) * call.course().distance.units
+    north += to_fixed_point(step.y) * call.course().distance.units
     corners.push(vec2(F64(east), F64(north)) / (F64(fixed_one) * deed.steps_per_unit))
   }
 

@@ -18,9 +18,8 @@ test "each quadrant leads the right way" {
 
 test "a rectangle closes, and has its area either way round" (start: Bearing, a: Side, b: Side) {
   turn = each(bearing.quarter_turn, -bearing.quarter_turn)
-  calls = List.filled_by(4, i => Course {
-    bearing: bearing.turned(start, i * turn),
-    distance: if i % 2 == 0 { a } else { b },
+  calls = List.filled_by(4, i => {
+    parcels.line(bearing.turned(start, i * turn), if i % 2 == 0 { a } else { b })
   })
 
   walked = walk(Deed { calls })
@@ -37,9 +36,9 @@ test "a gap leads from the last corner back to the beginning" {
   expect walked.area == 9606.0
 }
 
-test "a single call misses by itself, reversed" (call: Course) {
+test "a single call misses by itself, reversed" (call: Call) {
   expect walk(Deed { calls: [call] }).misclosure is :measured(gap)
-    and gap.bearing == bearing.turned(call.bearing, bearing.half_turn)
+    and gap.bearing == bearing.turned(parcels.course_of(call).bearing, bearing.half_turn)
 }
 
 test "a gap of a millionth is measured" {
@@ -57,7 +56,7 @@ test "a gap that floats can't see is still not zero" {
 
 // A corner is good to about one part in 10^15 of the perimeter, and the limits here follow from
 // that.
-fn expect_model_agrees(calls: [Course]) {
+fn expect_model_agrees(calls: [Call]) {
   (walked, expected) = (walk(Deed { calls }), model.survey(calls))
   error = expected.perimeter * 2e-15
   expect (walked.area - expected.area).abs() <= error * expected.perimeter
@@ -86,9 +85,7 @@ test "any calls' area and gap agree with the model's" (steps: Steps) {
 
 test "a gap near the limit of measuring agrees with the model's" (way: Bearing, start: Bearing) {
   // The triangle's perimeter is 3,000, so the limit is 3 millionths.
-  triangle = [0, 432_000, 864_000].map(turn => {
-    Course { bearing: bearing.turned(start, turn), distance: 1000 }
-  })
+  triangle = [0, 432_000, 864_000].map(turn => { parcels.line(bearing.turned(start, turn), 1000) })
 
-  expect_model_agrees(triangle + [Course { bearing: way, distance: each(0.000002, 0.000004) }])
+  expect_model_agrees(triangle + [parcels.line(way, each(0.000002, 0.000004))])
 }
