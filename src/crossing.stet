@@ -65,7 +65,7 @@ fn length_of(corners: [Point]) -> F64 {
 
 fn is_overshoot(walked: Traverse, point: Point) -> Bool {
   corners = walked.corners
-  loop_area = traverse.signed_area([point, corners[corners.size - 1], corners[0]]).abs()
+  loop_area = (corners[corners.size - 1] - point).cross(corners[0] - point).abs() / 2.0
   loop_area < walked.area * overshoot_share
 }
 

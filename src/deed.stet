@@ -1,5 +1,6 @@
 // A parsed description, and the file that holds one.
 import ./bearing { Bearing }
+import ./curve { Curve }
 
 pub type Length = Decimal(6)
 pub type Distance = Length where it > 0
@@ -16,16 +17,16 @@ pub table Unit | symbol: Str | land_unit: Str | squares_per_land_unit: F64 {
   links        | "lk"        | "acres"        | 100_000.0
 }
 
-// A straight run, which is what a straight call gives.
+// A straight line, or the chord of a curve.
 pub data Course { bearing: Bearing, distance: Distance }
 
-pub type Call = | line(Course)
+pub type Call = line(Course) | curve(Curve)
 
 // `north` is the true bearing of the direction that the deed calls north.
 pub data Basis { north: Bearing, name: Text? = none }
 
 pub data Deed { title: Text? = none, unit: Unit = :feet, basis: Basis? = none, calls: List<Call> }
-  where calls.size > 0
+  where calls.size > 0 and calls[0].course() is not none
 
 pub table Problem | message: Str {
   bad_bearing     | `expected a bearing of at most 90°, such as N 45°30'00" E or N 45-30-00 E`
@@ -111,13 +112,23 @@ fn read_basis(value: Str) -> Basis {
   Basis { north }
 }
 
-pub fn Call.course(self) -> Course {
+// Returns the way to a call's end, unless it's a curve with no chord.
+pub fn Call.course(self) -> Course? {
   match self {
     :line(course) => course
+    :curve(given) => given.chord
   }
 }
 
-pub fn Call.length(self) -> Length { @course().distance }
+// A curve counts as its arc is shown.
+pub fn Call.length(self) -> Length {
+  match self {
+    :line(course) => course.distance
+    :curve(given) => given.arc_length() else panic("a deed that's too long is refused")
+  }
+}
+
+pub fn Deed.courses(self) -> List<Course> { @calls.filter_map(call => call.course()) }
 
 pub fn Deed.heading(self) -> Text { @title else "Plat sketch" }
 

@@ -20,10 +20,9 @@ pub fn draw(gap: Gap, calls: [Call], view: View, center: Spot) -> Html {
   (first, last) = (calls[0], calls[calls.size - 1])
   pixels_per_unit = shown_length / gap.length
   times = (pixels_per_unit / view.pixels_per_unit).to_fixed(0).with_commas()
-  leaving = view.heading(first.course().bearing)
-    * (deed.to_float(first.course().distance) * pixels_per_unit)
-  arriving =
-    view.heading(last.course().bearing) * (deed.to_float(last.course().distance) * pixels_per_unit)
+  leaving = view.heading(view.legs[0].bearing) * (deed.to_float(first.length()) * pixels_per_unit)
+  arriving = view.heading(view.legs[calls.size - 1].bearing)
+    * (deed.to_float(last.length()) * pixels_per_unit)
   Html.join([
     svg.circle("detail-rim", center, radius),
     svg.line("detail-first", [beginning, beginning + cut_at_rim(half, leaving)]),

@@ -2,7 +2,7 @@
 import markup
 import vectors { Vec2, vec2 }
 import ./bearing { Bearing, half_turn, quarter_turn }
-import ./deed { Call, Unit }
+import ./deed { Call, Course, Unit }
 import ./sheet { Spot }
 import ./svg
 
@@ -59,11 +59,13 @@ pub data Label { number: Int, call: Call, angle: Angle, position: Position }
 
 pub fn Label.is_tag(self) -> Bool { @position.style.form is :tag }
 
-pub fn tag_text(number: Int) -> Text { "L{number}" }
+pub fn tag_text(number: Int, call: Call) -> Text {
+  if call is :curve(_) { "C{number}" } else { "L{number}" }
+}
 
-// Whether this is the call's label, upright and along its line once that's turned to the basis.
-pub spec fn Label.is_for(self, call: Call, north: Bearing) -> Bool {
-  line = (call.course().bearing + north) % 1_296_000
+// Whether this is the call's label, upright and along `direction` once that's turned to the basis.
+pub spec fn Label.is_for(self, call: Call, direction: Bearing, north: Bearing) -> Bool {
+  line = (direction + north) % 1_296_000
   @call == call
     and -90 < @angle <= 90
     and (reads_toward(@angle, line)
@@ -73,18 +75,22 @@ pub spec fn Label.is_for(self, call: Call, north: Bearing) -> Bool {
 
 // The viewer chooses the font, so these widths are estimates that err on the large side.
 pub const bearing_ems = 7.2
-pub fn tag_ems(number: Int) -> F64 { 0.58 * F64(tag_text(number).size) }
 
-pub fn distance_ems(call: Call, unit: Unit) -> F64 {
-  0.54 * F64(unit.length_text(call.course().distance).size)
+// A C is wider than an L or a digit.
+pub fn tag_ems(number: Int, call: Call) -> F64 {
+  0.58 * F64(tag_text(number, call).size) + if call is :curve(_) { 0.15 } else { 0.0 }
+}
+
+pub fn distance_ems(course: Course, unit: Unit) -> F64 {
+  0.54 * F64(unit.length_text(course.distance).size)
 }
 
 // Returns the width and height of a call's label.
 pub fn Style.extent(self, number: Int, call: Call, unit: Unit) -> Vec2<F64> {
-  ems = match @form {
-    :one_row => vec2(bearing_ems + 0.5 + distance_ems(call, unit), 1.1)
-    :stacked => vec2(max(bearing_ems, distance_ems(call, unit)), 2.2)
-    :tag => vec2(tag_ems(number), 1.1)
+  ems = match (@form, call) {
+    (:one_row, :line(course)) => vec2(bearing_ems + 0.5 + distance_ems(course, unit), 1.1)
+    (:stacked, :line(course)) => vec2(max(bearing_ems, distance_ems(course, unit)), 2.2)
+    (:tag, _) | (_, :curve(_)) => vec2(tag_ems(number, call), 1.1)
   }
 
   ems * @font_size
@@ -98,22 +104,19 @@ pub fn Label.draw(self, unit: Unit) -> Html {
   claim result.text().contains(
     "<text class='label' transform='translate({place}) rotate({@angle})' font-size='{size}'"
   )
-  claim if @is_tag() {
-    svg.has(result, svg.escaped(tag_text(@number)))
+  claim if not @is_tag() and @call is :line(course) {
+    svg.has(result, svg.escaped(bearing.text(course.bearing)))
+      and svg.has(result, svg.escaped(unit.length_text(course.distance)))
   } else {
-    svg.has(result, svg.escaped(bearing.text(@call.course().bearing)))
-      and svg.has(result, svg.escaped(unit.length_text(@call.course().distance)))
+    svg.has(result, svg.escaped(tag_text(@number, @call)))
   }
 
   claim if @position.leader is some((from, to)) { svg.has(result, svg.line("leader", [from, to])) }
 
-  (direction, distance) =
-    (bearing.text(@call.course().bearing), unit.length_text(@call.course().distance))
-  words: Html = match @position.style.form {
-    :one_row => "<tspan y='0.35em'>{direction}\u{2002}{distance}</tspan>"
-    :stacked =>
-      "<tspan x='0' y='-0.2em'>{direction}</tspan><tspan x='0' y='0.9em'>{distance}</tspan>"
-    :tag => "<tspan y='0.35em'>{tag_text(@number)}</tspan>"
+  words: Html = match (@position.style.form, @call) {
+    (:one_row, :line(course)) => "<tspan y='0.35em'>{bearing.text(course.bearing)}\u{2002}{unit.length_text(course.distance)}</tspan>"
+    (:stacked, :line(course)) => "<tspan x='0' y='-0.2em'>{bearing.text(course.bearing)}</tspan><tspan x='0' y='0.9em'>{unit.length_text(course.distance)}</tspan>"
+    (:tag, _) | (_, :curve(_)) => "<tspan y='0.35em'>{tag_text(@number, @call)}</tspan>"
   }
 
   leader: Html = if @position.leader is some((from, to)) {

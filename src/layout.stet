@@ -5,6 +5,7 @@ import ./bearing { quarter_turn }
 import ./deed { Call, Deed, Unit }
 import ./label { FontSize, Form, Label, LegibleSize, Position, Style }
 import ./occupancy { Block, MayCross, Occupancy }
+import ./segment
 import ./sheet { Spot, Step, View }
 import ./traverse
 
@@ -59,8 +60,7 @@ pub fn place_labels(description: Deed, view: View, beginning_tag: Block) -> List
   claim every i, placed in result {
     placed.number == i + 1
       and placed.call == description.calls[i]
-      and placed.angle
-        == label.upright_angle(bearing.turned(placed.call.course().bearing, view.north))
+      and placed.angle == label.upright_angle(bearing.turned(view.legs[i].bearing, view.north))
   }
 
   claim every i, placed in result { placed.position.is_tied_to(view.middle(i)) }
@@ -70,7 +70,7 @@ pub fn place_labels(description: Deed, view: View, beginning_tag: Block) -> List
   positions = arrange(lines_of(description.calls, view), description.unit, inked)
   var labels = List<Label>()
   for i, call in description.calls {
-    angle = label.upright_angle(bearing.turned(call.course().bearing, view.north))
+    angle = label.upright_angle(bearing.turned(view.legs[i].bearing, view.north))
     labels.push(Label { number: i + 1, call, angle, position: positions[i] })
   }
 
@@ -88,14 +88,15 @@ fn lines_of(calls: [Call], view: View) -> List<Line> {
 
   // The sheet's y runs down, so an area above zero means a clockwise walk, whose outside is on its
   // left.
-  turn = if traverse.signed_area(view.corners) > 0.0 { -quarter_turn } else { quarter_turn }
+  area = segment.signed_area(traverse.ring_of(view.corners, view.legs))
+  turn = if area > 0.0 { -quarter_turn } else { quarter_turn }
   List.filled_by(calls.size, i => Line {
     number: i + 1,
     call: calls[i],
     middle: view.middle(i),
-    length: (view.corners[i + 1] - view.corners[i]).length(),
-    along: view.heading(calls[i].course().bearing),
-    outward: view.heading(bearing.turned(calls[i].course().bearing, turn)),
+    length: view.side(i).length(),
+    along: view.heading(view.legs[i].bearing),
+    outward: view.heading(bearing.turned(view.legs[i].bearing, turn)),
   })
 }
 

@@ -1,7 +1,7 @@
 import ./parcels
 
 fn labels_of(description: Deed) -> List<Label> {
-  view = View.fit(traverse.walk(description).corners, 0)
+  view = View.fit(traverse.walk(description), 0)
   place_labels(description, view, place_beginning_tag(view))
 }
 

@@ -1,8 +1,8 @@
-// The table that gives the bearing and distance of each call that has a tag on the map.
+// The table that gives the bearing and distance of each straight call that has a tag on the map.
 import markup
 import vectors { vec2 }
 import ./bearing
-import ./deed { Unit }
+import ./deed { Course, Unit }
 import ./label { Label }
 import ./sheet { Spot }
 import ./svg
@@ -21,9 +21,9 @@ data Row { tag: Label, start: Spot, bearing_x: F64, distance_x: F64 }
 
 pub type LineTable { top: F64, rows: List<Row>, pub readonly height: F64 }
 
-// Whether the rows are those labels that are tags, once each and in order.
+// Whether the rows are the straight calls that have tags, once each and in order.
 pub spec fn LineTable.lists(self, labels: [Label]) -> Bool {
-  tags = labels.filter(each => each.position.style.form is :tag)
+  tags = labels.filter(each => each.position.style.form is :tag and each.call is :line(_))
   @rows.size == tags.size and every i, row in @rows {
     row.tag.number == tags[i].number and row.tag.call == tags[i].call
   }
@@ -33,11 +33,11 @@ pub spec fn LineTable.lists(self, labels: [Label]) -> Bool {
 pub fn LineTable.new(labels: [Label], unit: Unit, top: F64) -> LineTable {
   claim result.lists(labels)
 
-  tags = labels.filter(each => each.is_tag())
-  tag_ems = tags.map(tag => label.tag_ems(tag.number)).max()
+  tags = labels.filter(each => each.is_tag() and each.call is :line(_))
+  tag_ems = tags.map(tag => label.tag_ems(tag.number, tag.call)).max()
     else return LineTable { top, rows: [], height: 0.0 }
   distance_ems =
-    tags.map(tag => label.distance_ems(tag.call, unit)).max() else panic("there's a tag")
+    tags.map(tag => label.distance_ems(course_of(tag), unit)).max() else panic("there's a tag")
 
   bearing_indent = tag_ems * font_size + cell_gap
   distance_indent = bearing_indent + label.bearing_ems * font_size + cell_gap
@@ -92,14 +92,16 @@ fn heading(top: F64) -> Html {
 }
 
 fn Row.draw(self, unit: Unit) -> Html {
-  claim svg.has(result, svg.escaped(label.tag_text(@tag.number)))
-  claim svg.has(result, svg.escaped(bearing.text(@tag.call.course().bearing)))
-  claim svg.has(result, svg.escaped(unit.length_text(@tag.call.course().distance)))
+  claim svg.has(result, svg.escaped(label.tag_text(@tag.number, @tag.call)))
+  claim svg.has(result, svg.escaped(bearing.text(course_of(@tag).bearing)))
+  claim svg.has(result, svg.escaped(unit.length_text(course_of(@tag).distance)))
 
-  tag = cell(@start.x, label.tag_text(@tag.number))
-  direction = cell(@bearing_x, bearing.text(@tag.call.course().bearing))
-  distance = cell(@distance_x, unit.length_text(@tag.call.course().distance))
+  tag = cell(@start.x, label.tag_text(@tag.number, @tag.call))
+  direction = cell(@bearing_x, bearing.text(course_of(@tag).bearing))
+  distance = cell(@distance_x, unit.length_text(course_of(@tag).distance))
   "<text class='table-row' x='{svg.number(@start.x)}' y='{svg.number(@start.y)}' font-size='{font_size}'>{tag} {direction} {distance}</text>\n"
 }
+
+fn course_of(tag: Label) -> Course { tag.call.course() else panic("only lines are listed") }
 
 fn cell(x: F64, words: Str) -> Html { "<tspan x='{svg.number(x)}'>{words}</tspan>" }

@@ -1,8 +1,9 @@
 // Made-up parcels for tests to draw on.
-import math { tau }
+import math { pi, tau }
 import random
 import vectors { Vec2, vec2 }
 import ./bearing { Bearing }
+import ./curve { Curve, Turn }
 import ./deed { Call, Course, Distance, Length }
 
 // Two crowded deeds, which each follow a creek.
@@ -16,7 +17,7 @@ pub type Steps = List<(Bearing, Side)> where it.size > 0
 
 pub fn line(way: Bearing, distance: Distance) -> Call { :line(Course { bearing: way, distance }) }
 
-pub fn course_of(call: Call) -> Course { call.course() }
+pub fn course_of(call: Call) -> Course { call.course() else panic("it has no chord") }
 
 pub fn calls_of(steps: [(Bearing, Side)]) -> List<Call> {
   steps.map(((way, distance)) => line(way, distance))
@@ -52,13 +53,49 @@ pub fn creek(seed: Int, bends: Int) -> List<Call> {
   surveyed(if rng.chance(0.5) { corners } else { corners.reversed() })
 }
 
+// An irregular parcel with about half of its sides bent either way, by up to `max_angle` radians.
+// A gentle bend seldom crosses anything.
+pub fn bent(seed: Int, max_angle: F64) -> List<Call> {
+  var rng = random.new(seed)
+  irregular(seed).map(call => {
+    if rng.chance(0.5) { return call }
+    (chord, angle) = (course_of(call), max_angle * (0.02 + 0.98 * rng.float()))
+    radius = F64(chord.distance) / 2.0 / (angle / 2.0).sin() + 0.01
+    arc: Distance? = if angle > pi or rng.chance(0.5) { hundredths(radius * angle) } else { none }
+    :curve(Curve { turn: Turn.all[rng.below(2)], radius: hundredths(radius), arc, chord })
+  })
+}
+
+// Lines and curves of every kind that go anywhere, and whose radii differ a billion times.
+pub fn winding(seed: Int) -> List<Call> {
+  var rng = random.new(seed)
+  List.filled_by(1 + rng.below(9), i => {
+    course = Course {
+      bearing: rng.below(1_296_000),
+      distance: hundredths(1.0 + 99.0 * rng.float()),
+    }
+
+    if rng.chance(0.3) { return :line(course) }
+    flatness = if rng.chance(0.8) { 0.501 + rng.float() } else { (10.0).pow(9.0 * rng.float()) }
+    (turn, radius) = (Turn.all[rng.below(2)], hundredths(F64(course.distance) * flatness + 0.01))
+    arc = hundredths(0.01 + min(F64(radius) * 6.2, 900.0) * rng.float())
+    match rng.below(4) {
+      0 => :curve(Curve { turn, radius, arc, chord: course })
+      1 | 2 if i > 0 => :curve(Curve { turn, radius, arc })
+      else => :curve(Curve { turn, radius, chord: course })
+    }
+  })
+}
+
+fn hundredths(length: F64) -> Length { Length.units(whole(length * 100.0) * 10_000) }
+
 // Describes corners as a surveyor would, to the second and the hundredth. So the calls nearly
 // close.
 fn surveyed(corners: [Vec2<F64>]) -> List<Call> {
   List.filled_by(corners.size, i => {
     step = corners[(i + 1) % corners.size] - corners[i]
     seconds = whole(step.x.atan2(step.y).to_degrees() * 3600.0)
-    line(seconds.floor_mod(1_296_000), Length.units(whole(step.length() * 100.0) * 10_000))
+    line(seconds.floor_mod(1_296_000), hundredths(step.length()))
   })
 }
 

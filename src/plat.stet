@@ -22,7 +22,7 @@ pub fn draw(description: Deed, walked: Traverse, findings: [Finding]) -> Text {
 }
 
 fn view_of(description: Deed, walked: Traverse) -> View {
-  View.fit(walked.corners, description.basis?.north else 0)
+  View.fit(walked, description.basis?.north else 0)
 }
 
 fn compose(description: Deed, walked: Traverse, findings: [Finding]) -> Html {
@@ -38,15 +38,22 @@ fn compose(description: Deed, walked: Traverse, findings: [Finding]) -> Html {
   }
 
   // The labels are written once each, in order. Each is turned to the deed's own basis, and tied to
-  // the middle of its own line.
+  // the middle of its own line or arc.
   spec placed = layout.place_labels(description, fitted, layout.place_beginning_tag(fitted))
   claim placed.size == description.calls.size
   claim every i, call in description.calls {
-    placed[i].number == i + 1 and placed[i].is_for(call, description.basis?.north else 0)
+    placed[i].number == i + 1
+      and placed[i].is_for(call, walked.legs[i].bearing, description.basis?.north else 0)
   }
 
   claim every i, each in placed {
-    each.position.is_tied_to(corners[i].mix(corners[i + 1], 0.5))
+    each.position.is_tied_to(
+      if walked.legs[i].bend is none {
+        corners[i].mix(corners[i + 1], 0.5)
+      } else {
+        fitted.middle(i)
+      }
+    )
   }
 
   claim svg.has(result, written(placed, description.unit))

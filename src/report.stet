@@ -39,6 +39,7 @@ pub spec fn states(words: Str, misclosure: Misclosure, unit: Unit) -> Bool {
   match misclosure {
     :zero => words.starts_with("none")
     :faint => words.starts_with("above zero")
+    :uncertain => words.starts_with("less than")
     :measured(gap) => words.starts_with(gap_text(gap.length, unit))
       and words.ends_with("{bearing.text(gap.bearing)} back to the beginning")
   }
@@ -54,6 +55,7 @@ fn misclosure_clauses(misclosure: Misclosure, perimeter: F64, unit: Unit) -> Lis
   match misclosure {
     :zero => ["none", "the calls close exactly"]
     :faint => ["above zero, but less than 1 in {traverse.finest_ratio.with_commas()}"]
+    :uncertain => ["less than 1 in {traverse.finest_ratio.with_commas()}"]
     :measured(gap) => [
       "{gap_text(gap.length, unit)} (1 in {(perimeter / gap.length).to_fixed(0).with_commas()})",
       "{bearing.text(gap.bearing)} back to the beginning",

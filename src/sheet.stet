@@ -1,9 +1,10 @@
 // Where a parcel lies on the sheet. The sheet's x runs right and its y runs down, in pixels, and
 // true north is up.
-import vectors { Vec2, vec2 }
+import vectors { Vec2, Vec3, vec2 }
 import extra/space
 import ./bearing { Bearing }
-import ./traverse { Point }
+import ./segment { Bend, Segment }
+import ./traverse { Leg, Traverse }
 
 pub type Spot = Vec2<F64>
 
@@ -23,8 +24,12 @@ const parcel_margin = 110.0
 
 // `north` is the way that the deed's north points, clockwise from the top of the sheet.
 // The parcel keeps to its margin, give or take rounding, and the claims on labels rely on that.
-pub data View { north: Bearing, pixels_per_unit: F64, corners: List<Spot> }
-  where corners.all(corner => is_inside(corner, parcel_margin - 1.0))
+pub data View { north: Bearing, pixels_per_unit: F64, corners: List<Spot>, legs: List<Leg> }
+  where corners.size == legs.size + 1
+    and corners.all(corner => is_inside(corner, parcel_margin - 1.0))
+    and every i in 0..legs.size {
+      is_inside(traverse.side_of(corners, legs, i).at(0.5), parcel_margin - 1.0)
+    }
 
 // Whether a spot is on the map, and at least this far from its edges.
 pub fn is_inside(spot: Spot, margin: F64) -> Bool {
@@ -34,21 +39,35 @@ pub fn is_inside(spot: Spot, margin: F64) -> Bool {
 // A step of one pixel.
 pub type Step = Spot where it.x.abs() <= 1.0 and it.y.abs() <= 1.0
 
-// Turns the corners to the basis, and then scales and centers them to fill the map.
-pub fn View.fit(corners: [Point], north: Bearing) -> View {
-  claim result.corners.size == corners.size and result.north == north
+// Turns the parcel to the basis, and then scales and centers it to fill the map.
+pub fn View.fit(walked: Traverse, north: Bearing) -> View {
+  claim result.corners.size == walked.corners.size and result.north == north
+  claim result.legs.size == walked.legs.size and every i, leg in walked.legs {
+    result.legs[i].bearing == leg.bearing and (result.legs[i].bend is none) == (leg.bend is none)
+  }
 
   cos_sin = space.direction_from_degrees(bearing.to_degrees(north))
   to_sheet = space.Mat3.affine_2d(vec2(1.0, -1.0), cos_sin, vec2(0.0, 0.0))
-  turned = corners.map(corner => to_sheet.apply(vectors.Vec3.of(corner, 1.0)))
+  corners = walked.corners.map(corner => to_sheet.apply(Vec3.of(corner, 1.0)).xy())
+  legs = walked.legs.map(leg => Leg { ..leg, bend: leg.bend.map(bend => mirrored(bend, to_sheet)) })
 
-  bounds = space.Bounds.from_points(turned)
-  pixels_per_unit = (map_side - 2.0 * parcel_margin) / bounds.size().max_abs_component()
+  var bounds = space.Bounds<F64>.empty()
+  for side in traverse.ring_of(corners, legs) { bounds = bounds.union(side.bounds()) }
+  pixels_per_unit = (map_side - 2.0 * parcel_margin) / bounds.size().xy().max_abs_component()
   View {
     north,
     pixels_per_unit,
-    corners: turned.map(corner => map_center + (corner - bounds.center()).xy() * pixels_per_unit),
+    corners: corners.map(corner => map_center + (corner - bounds.center().xy()) * pixels_per_unit),
+    legs: legs.map(leg => Leg {
+      ..leg,
+      bend: leg.bend.map(bend => Bend { ..bend, radius: bend.radius * pixels_per_unit }),
+    }),
   }
+}
+
+// The sheet's y runs the other way, which reverses a sweep.
+fn mirrored(bend: Bend, to_sheet: space.Mat3<F64>) -> Bend {
+  Bend { ..bend, leaving: to_sheet.apply(Vec3.of(bend.leaving, 0.0)).xy(), sweep: -bend.sweep }
 }
 
 // Returns a step of one pixel along one of the deed's bearings.
@@ -59,4 +78,5 @@ pub fn View.heading(self, direction: Bearing) -> Step {
 
 pub fn View.beginning(self) -> Spot { @corners[0] }
 pub fn View.end(self) -> Spot { @corners[@corners.size - 1] }
-pub fn View.middle(self, call: Int) -> Spot { @corners[call].mix(@corners[call + 1], 0.5) }
+pub fn View.side(self, call: Int) -> Segment { traverse.side_of(@corners, @legs, call) }
+pub fn View.middle(self, call: Int) -> Spot { @side(call).at(0.5) }

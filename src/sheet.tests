@@ -3,9 +3,7 @@ import ./parcels
 
 type Side = Distance where it <= 1_000_000
 
-fn view_of(calls: [Call], north: Bearing) -> View {
-  View.fit(traverse.walk(Deed { calls }).corners, north)
-}
+fn view_of(calls: [Call], north: Bearing) -> View { View.fit(traverse.walk(Deed { calls }), north) }
 
 test "a basis east of true north turns the parcel clockwise" {
   due_north = [parcels.line(0, 10)]

@@ -1,4 +1,4 @@
-import ./deed { Distance }
+import ./deed { Course, Distance }
 import ./model
 import ./parcels { Steps }
 
@@ -36,9 +36,9 @@ test "a gap leads from the last corner back to the beginning" {
   expect walked.area == 9606.0
 }
 
-test "a single call misses by itself, reversed" (call: Call) {
-  expect walk(Deed { calls: [call] }).misclosure is :measured(gap)
-    and gap.bearing == bearing.turned(parcels.course_of(call).bearing, bearing.half_turn)
+test "a single call misses by itself, reversed" (course: Course) {
+  expect walk(Deed { calls: [:line(course)] }).misclosure is :measured(gap)
+    and gap.bearing == bearing.turned(course.bearing, bearing.half_turn)
 }
 
 test "a gap of a millionth is measured" {
@@ -64,10 +64,11 @@ fn expect_model_agrees(calls: [Call]) {
     expect (walked.corners[i + 1] - walked.corners[i] - step).length() <= error
   }
 
-  expect (walked.misclosure is :zero) == expected.closes()
+  has_every_chord = calls.all(call => call is not :curve(given) or given.chord is not none)
+  expect (walked.misclosure is :zero) == (has_every_chord and expected.closes())
   match walked.misclosure {
     :zero => {}
-    :faint => expect expected.gap.length() < expected.perimeter / 1e9 + error
+    :faint | :uncertain => expect expected.gap.length() < expected.perimeter / 1e9 + error
     :measured(gap) => {
       expect (gap.length - expected.gap.length()).abs() <= error
       expect expected.seconds_from_gap(gap.bearing) < 1.0
@@ -88,4 +89,17 @@ test "a gap near the limit of measuring agrees with the model's" (way: Bearing, 
   triangle = [0, 432_000, 864_000].map(turn => { parcels.line(bearing.turned(start, turn), 1000) })
 
   expect_model_agrees(triangle + [parcels.line(way, each(0.000002, 0.000004))])
+}
+
+test "curves' ends, area and gap agree with the model's" (seed: Int) {
+  expect_model_agrees(each(parcels.bent(seed, 6.0), parcels.winding(seed)))
+}
+
+test "a curve's chord has its bearing, to the nearest second" (seed: Int) {
+  calls = parcels.winding(seed)
+  steps = model.survey(calls).steps
+  for i, leg in walk(Deed { calls }).legs {
+    way = steps[i].normalize_or_zero()
+    expect (heading(leg.bearing) - way).length() < (0.5001 / 3600.0).to_radians()
+  }
 }
