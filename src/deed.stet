@@ -1,6 +1,6 @@
 // A parsed description, and the file that holds one.
 import ./bearing { Bearing }
-import ./curve { Curve }
+import ./curve { Curve, Turn }
 
 pub type Length = Decimal(6)
 pub type Distance = Length where it > 0
@@ -31,6 +31,10 @@ pub data Deed { title: Text? = none, unit: Unit = :feet, basis: Basis? = none, c
 pub table Problem | message: Str {
   bad_bearing     | `expected a bearing of at most 90°, such as N 45°30'00" E or N 45-30-00 E`
   bad_distance    | "expected a distance above 0 with at most 6 decimal places, such as 210.50"
+  bad_curve       | "expected curve left or curve right, a radius, and then an arc, a chord or both, as in: curve left, radius 50, arc 64.35, chord N 90-00-00 W 60"
+  long_chord      | "the chord is longer than the curve's diameter"
+  long_arc        | "the arc is a full circle or more"
+  no_tangent      | "a first call needs a chord, since there's no earlier call for it to be tangent to"
   bad_unit        | "expected feet, meters, chains, rods or links"
   bad_line_end    | "expected each line to end with LF or CR LF"
   unknown_field   | "expected title:, unit:, basis: or a call"
@@ -50,14 +54,14 @@ pub Error is Shown {
 }
 
 // This keeps every sum of a deed's distances within a Length.
-const max_perimeter: Length = 9_000_000_000_000
+const max_total: Length = 9_000_000_000_000
 
 type Draft {
   title: Text? = none,
   unit: Unit? = none,
   basis: Basis? = none,
   calls: List<Call> = [],
-  perimeter: Length = 0,
+  total: Length = 0,
 }
 
 pub fn read(source: Str) -> Deed {
@@ -76,7 +80,7 @@ const other_line_ends = ["\r", "\u{b}", "\u{c}", "\u{85}", "\u{2028}", "\u{2029}
 fn Draft.add_line(edit self, line: Str) {
   if other_line_ends.any(end => line.contains(end)) { fail Problem.bad_line_end }
   if line.is_empty() or line.starts_with("#") { return }
-  (field, some(value)) = line.cut(':') else return @add_call(:line(read_course(line)))
+  (field, some(value)) = line.cut(':') else return @add_call(read_call(line))
 
   match field.trim() {
     "title" => set_once(edit @title, "{value.trim()}")
@@ -87,8 +91,13 @@ fn Draft.add_line(edit self, line: Str) {
 }
 
 fn Draft.add_call(edit self, call: Call) {
-  if call.length() > max_perimeter - @perimeter { fail Problem.too_long }
-  @perimeter += call.length()
+  if @calls.is_empty() and call.course() is none { fail Problem.no_tangent }
+  if call is :curve(given) and given.arc_length() is none { fail Problem.too_long }
+
+  // A given chord may be longer than the arc that's given with it.
+  length = max(call.length(), call.course()?.distance else 0)
+  if length > max_total - @total { fail Problem.too_long }
+  @total += length
   @calls.push(call)
 }
 
@@ -97,12 +106,48 @@ fn set_once<T>(edit field: T?, take value: T) {
   field = value
 }
 
-// The bearing runs through its E or W, and the distance is the rest of the line.
-fn read_course(line: Str) -> Course {
-  side = line.bytes.find_where(byte => byte is 'E' | 'W') else fail Problem.bad_bearing
-  direction = bearing.read(line[..side + 1]) else fail Problem.bad_bearing
-  length = Length.read(line[side + 1..].trim()) else fail Problem.bad_distance
-  Course { bearing: direction, distance: Distance.of(length) else fail Problem.bad_distance }
+fn read_call(line: Str) -> Call {
+  if line.starts_with("curve") { :curve(read_curve(line)) } else { :line(read_course(line)) }
+}
+
+// The bearing runs through its E or W, and the distance is the rest.
+fn read_course(source: Str) -> Course {
+  side = source.bytes.find_where(byte => byte is 'E' | 'W') else fail Problem.bad_bearing
+  direction = bearing.read(source[..side + 1]) else fail Problem.bad_bearing
+  Course { bearing: direction, distance: read_distance(source[side + 1..].trim()) }
+}
+
+fn read_distance(source: Str) -> Distance {
+  length = Length.read(source) else fail Problem.bad_distance
+  Distance.of(length) else fail Problem.bad_distance
+}
+
+fn read_curve(line: Str) -> Curve {
+  parts = line.split(',').map(part => split_name(part.trim()))
+  (way, radius_text, arc_text, chord_text): (Str, Str, Str?, Str?) = match parts {
+    [("curve", way), ("radius", radius), ("arc", arc)] => (way, radius, some(arc), none)
+    [("curve", way), ("radius", radius), ("chord", chord)] => (way, radius, none, some(chord))
+    [("curve", way), ("radius", radius), ("arc", arc), ("chord", chord)] =>
+      (way, radius, some(arc), some(chord))
+    else => fail Problem.bad_curve
+  }
+
+  turn = Turn.from_name(way) else fail Problem.bad_curve
+  radius = read_distance(radius_text)
+  arc = arc_text.map(source => read_distance(source))
+  chord = chord_text.map(source => read_course(source))
+  if chord is some(course) and not curve.fits_diameter(course.distance, radius) {
+    fail Problem.long_chord
+  }
+
+  if arc is some(length) and curve.is_over_half_turns(length, radius, 2) { fail Problem.long_arc }
+  Curve { turn, radius, arc, chord }
+}
+
+// Returns the first word of one part of a curve, and the rest.
+fn split_name(part: Str) -> (Str, Str) {
+  end = part.bytes.find_where(byte => byte.is_space()) else part.size
+  (part[..end], part[end..].trim())
 }
 
 fn read_basis(value: Str) -> Basis {

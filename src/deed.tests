@@ -1,3 +1,4 @@
+import ./drawing
 import ./parcels { Steps }
 
 test "a description is read with its title, unit and basis" {
@@ -79,4 +80,79 @@ test "every call that's written is read, or else the description is refused" (
   }
 
   expect description.calls == calls
+}
+
+fn curve_text(given: Curve) -> Text {
+  var line = "curve {given.turn}, radius {given.radius}"
+  if given.arc is some(arc) { line.add(", arc {arc}") }
+  if given.chord is some(chord) {
+    line.add(", chord {bearing.text(chord.bearing)} {chord.distance}")
+  }
+
+  line
+}
+
+test "curves that are written out read back" (seed: Int) {
+  calls = parcels.winding(seed)
+  lines = calls.map(call => match call {
+    :line(course) => "{bearing.text(course.bearing)} {course.distance}"
+    :curve(given) => curve_text(given)
+  })
+
+  expect read(lines.join("\n")).calls == calls
+}
+
+test "a curve's lengths and bearing are spelled as a line's are" {
+  line = each(
+    "curve left, radius 50, arc 64.35, chord N 90-00-00 W 60",
+    "curve\tleft,radius  5e1 , arc +64.350,chord N90 0 0W60",
+  )
+  chord = Course { bearing: 972_000, distance: 60 }
+  expect read(line).calls == [:curve(Curve { turn: :left, radius: 50, arc: 64.35, chord })]
+}
+
+test "a curve that can't be read or can't exist is refused by its line's number" {
+  (line, problem) = each(
+    ("curve", Problem.bad_curve),
+    ("curve right, radius 25", Problem.bad_curve),
+    ("curve, radius 25, arc 9", Problem.bad_curve),
+    ("curve north, radius 25, arc 9", Problem.bad_curve),
+    ("curveright, radius 25, arc 9", Problem.bad_curve),
+    ("curve right, arc 9, radius 25", Problem.bad_curve),
+    ("curve right, radius 25, chord N 0 0 0 E 9, arc 9", Problem.bad_curve),
+    ("curve right, radius 25, arc 9, arc 9", Problem.bad_curve),
+    ("curve right, radius 25, arc 9,", Problem.bad_curve),
+    ("curve right, radius 1,250, arc 9", Problem.bad_curve),
+    ("curve right radius 25 arc 9", Problem.bad_curve),
+    ("curve right, radius 0, arc 9", Problem.bad_distance),
+    ("curve right, radius 25, arc -9", Problem.bad_distance),
+    ("curve right, radius 25, arc 9 ft", Problem.bad_distance),
+    ("curve right, radius 25, chord N 0 0 0 E", Problem.bad_distance),
+    ("curve right, radius 25, chord 9", Problem.bad_bearing),
+    ("curve right, radius 25, chord N 0 0 0 E 50.000001", Problem.long_chord),
+    ("curve right, radius 25, arc 78, chord N 0 0 0 E 51", Problem.long_chord),
+    ("curve right, radius 25, arc 157.079633", Problem.long_arc),
+    ("curve right, radius 25, arc 158, chord N 0 0 0 E 1", Problem.long_arc),
+    ("curve right, radius 9e12, arc 9e12", Problem.too_long),
+    ("curve right, radius 4e12, chord N 0 0 0 E 8e12", Problem.too_long),
+    ("curve right, radius 9e12, arc 1, chord N 0 0 0 E 9e12", Problem.too_long),
+  )
+  expect read("title: Lot 4\nN 0 0 0 E 1\n{line}\n") fails :bad_line(3, found) and found == problem
+}
+
+test "a first call needs a chord, whatever comes before it" {
+  expect read("# Lot 4\nunit: rods\ncurve left, radius 9, arc 9") fails :bad_line(3, :no_tangent)
+}
+
+test "a curve of any size is read or refused, and never panics" (
+  radius: Distance,
+  arc: Distance?,
+  chord: Distance?,
+) {
+  var line = "curve left, radius {radius}"
+  if arc is some(length) { line.add(", arc {length}") }
+  if chord is some(length) { line.add(", chord N 12 0 0 E {length}") }
+  description = read("N 0 0 0 E 0.000001\n{line}") catch _ { return }
+  page = drawing.drawn(description)
+  expect not page.contains("NaN") and not page.contains("inf")
 }

@@ -190,3 +190,112 @@ test "a plat that can't be saved exits with 3" with scenarios {
     expect result.exit_code == 3 and result.stderr.starts_with("plat: the plat wasn't saved: ")
   })
 }
+
+fn expect_reported(source: Str, stdout: Str) {
+  with_tool(() => {
+    write_file("a.deed", source)
+    expect run_command("a.deed a.svg") == CommandResult { stdout }
+    expect read_file("a.svg") == drawing.drawn(deed.read(source))
+  })
+}
+
+test "a street corner's curve leaves along the call before it" with scenarios {
+  source = """
+    N 0-00-00 E 100
+    curve right, radius 25, arc 39.27
+    N 90-00-00 E 75
+    S 0-00-00 E 125
+    N 90-00-00 W 100
+    """
+  stdout = """
+    Basis of bearings: none stated
+    Perimeter: 439.27 ft in 5 calls
+    Misclosure: 0.000092 ft (1 in 4,783,506); N 90°00'00" W back to the beginning
+    Area: 12,365.89 sq ft (0.2839 acres); assumes a straight line across the gap
+
+    """
+  expect_reported(source, stdout)
+}
+
+test "a lot on a cul-de-sac loses the land that its curve cuts off" with scenarios {
+  source = """
+    title: Lot 7, Elm Court
+    N 36°52'12" W 110
+    N 90°00'00" E 192
+    S 36°52'12" W 110
+    curve left, radius 50, arc 64.35, chord N 90°00'00" W 60
+    """
+  stdout = """
+    Basis of bearings: none stated
+    Perimeter: 476.35 ft in 4 calls
+    Misclosure: 0.00031 ft (1 in 1,515,064); N 90°00'00" E back to the beginning
+    Area: 10,679.22 sq ft (0.2452 acres); assumes a straight line across the gap
+
+    """
+  expect_reported(source, stdout)
+}
+
+test "two half circles close exactly" with scenarios {
+  source = """
+    curve right, radius 50, chord N 30 0 0 E 100
+    curve right, radius 50, chord S 30 0 0 W 100
+    """
+  stdout = """
+    Basis of bearings: none stated
+    Perimeter: 314.16 ft in 2 calls
+    Misclosure: none; the calls close exactly
+    Area: 7,853.98 sq ft (0.1803 acres)
+
+    """
+  expect_reported(source, stdout)
+}
+
+test "a curve with no chord leaves the way that another curve ends" with scenarios {
+  source = """
+    unit: meters
+    basis: N 3-30-00 W, magnetic north in 1931
+    N 12-15-00 E 64.2
+    curve right, radius 120, chord S 80-30-00 E 71.125
+    curve left, radius 85.5, arc 52.4
+    S 5-40-10 W 58.75
+    N 83-04-00 W 129.84
+    """
+  stdout = """
+    Basis of bearings: magnetic north in 1931; N 03°30'00" W true is the deed's north
+    Perimeter: 377.40 m in 5 calls
+    Misclosure: 0.021 m (1 in 18,295); N 00°20'53" E back to the beginning
+    Area: 7,857.41 sq m (0.7857 hectares); assumes a straight line across the gap
+
+    """
+  expect_reported(source, stdout)
+}
+
+test "a closure that can't be judged exactly is never called none" with scenarios {
+  source = """
+    N 0-00-00 E 100
+    curve right, radius 30, arc 94.25
+    S 0-00-00 E 100
+    curve right, radius 30, arc 94.25
+    """
+  stdout = """
+    Basis of bearings: none stated
+    Perimeter: 388.50 ft in 4 calls
+    Misclosure: less than 1 in 1,000,000,000
+    Area: 8,827.57 sq ft (0.2027 acres); assumes a straight line across the gap
+
+    """
+  expect_reported(source, stdout)
+}
+
+test "a curve that can't exist exits with 1, and says why" with scenarios {
+  (input, line, word) = each(
+    ("N 0 0 0 E 100\ncurve right, radius 50, chord N 90 0 0 E 100.01\n", "line 2", "diameter"),
+    ("N 0 0 0 E 100\ncurve right, radius 50, arc 314.16\n", "line 2", "circle"),
+    ("curve right, radius 50, arc 10\n", "line 1", "tangent"),
+  )
+  with_tool(() => {
+    result = run_command("- x.svg", input: input)
+    expect result.exit_code == 1 and result.stdout == "" and read_file("x.svg") is none
+    expect result.stderr.contains(line) and result.stderr.contains(word)
+  })
+}
