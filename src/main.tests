@@ -299,3 +299,21 @@ test "a curve that can't exist exits with 1, and says why" with scenarios {
     expect result.stderr.contains(line) and result.stderr.contains(word)
   })
 }
+
+test "a curve whose figures disagree is reported, and its chord governs" with scenarios {
+  source = """
+    N 0-00-00 E 200
+    curve right, radius 50, arc 294.81, chord N 90-00-00 E 60
+    S 0-00-00 E 200
+    N 90-00-00 W 60
+    """
+  stdout = """
+    Basis of bearings: none stated
+    Perimeter: 754.81 ft in 4 calls
+    Misclosure: none; the calls close exactly
+    Area: 19,445.23 sq ft (0.4464 acres)
+    Curve check: call 2 has a chord of 60.00 ft, but its radius and arc give 19.23 ft
+
+    """
+  expect_reported(source, stdout)
+}

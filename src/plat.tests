@@ -304,3 +304,34 @@ test "a short gap is enlarged, turned as it is on the map" (north: Bearing) {
 test "a gap that's plain on the map isn't enlarged" {
   expect elements(drawn(deed.read("{square}\nN 0 0 0 E 20")), "detail-gap").is_empty()
 }
+
+test "every curve that disagrees is named on the plat, in red and on the sheet" (seed: Int) {
+  calls = parcels.winding(seed)
+  page = drawn(Deed { calls })
+  red = drawing.words_of(page, "warning")
+  for i, call in calls {
+    words = "call {i + 1} has a chord of "
+    if call is :curve(given) and given.arc is some(arc) and given.chord is some(chord) {
+      made = 2.0 * F64(given.radius) * (F64(arc) / F64(given.radius) / 2.0).sin()
+      stated = Unit.feet.length_text(chord.distance)
+      off = (made - F64(chord.distance)).abs()
+      if (off - 0.02).abs() < 1e-9 { continue }  // Plain floats can't settle this one.
+
+      expect red.contains("{words}{stated}, but its radius and arc give {made.to_fixed(2)} ft")
+        == (off > 0.02)
+    } else {
+      expect not red.contains(words)
+    }
+  }
+
+  height = float(between(page, `height="`, `"`))
+  expect elements(page, "warning").all(line => float(between(line, " y='", "'")) < height - border)
+}
+
+test "a gap that may be zero is ringed and printed in red, and isn't enlarged" {
+  half = "curve right, radius 30, arc 94.25"
+  page = drawn(deed.read("N 0 0 0 E 100\n{half}\nS 0 0 0 E 100\n{half}"))
+  expect elements(page, "gap").size == 1 and elements(page, "gap-ring").size == 1
+  expect drawing.words_of(page, "warning") == "less than 1 in 1,000,000,000"
+  expect elements(page, "detail-gap").is_empty()
+}

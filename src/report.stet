@@ -1,6 +1,7 @@
 // What the examiner is told about a parcel, both in print and on the plat.
 import ./bearing
 import ./crossing { Crossing }
+import ./curve { Curve }
 import ./deed { Basis, Deed, Unit }
 import ./traverse { Misclosure, Traverse }
 
@@ -10,7 +11,7 @@ pub data Finding { heading: Text, clauses: List<Text>, is_warning: Bool = false 
 pub fn Finding.text(self) -> Text { @clauses.join("; ") }
 
 pub fn findings(description: Deed, walked: Traverse) -> List<Finding> {
-  claim result.size == 4 and result[2].heading == "Misclosure" and result[3].heading == "Area"
+  claim result.size >= 4 and result[2].heading == "Misclosure" and result[3].heading == "Area"
 
   // A gap is always stated, as a warning, and the area says that it depends on closing it.
   claim if walked.misclosure is not :zero {
@@ -19,10 +20,13 @@ pub fn findings(description: Deed, walked: Traverse) -> List<Finding> {
 
   claim states(result[2].text(), walked.misclosure, description.unit)
 
+  // The rest are the curve checks.
+  claim result[4..] == curve_checks(description)
+
   unit = description.unit
   perimeter = description.perimeter()
   calls = description.calls.size.with_noun("call", "calls")
-  [
+  about_parcel: List<Finding> = [
     Finding { heading: "Basis of bearings", clauses: basis_clauses(description.basis) },
     Finding { heading: "Perimeter", clauses: ["{unit.length_text(perimeter)} in {calls}"] },
     Finding {
@@ -32,6 +36,29 @@ pub fn findings(description: Deed, walked: Traverse) -> List<Finding> {
     },
     area_finding(walked, unit),
   ]
+  about_parcel + curve_checks(description)
+}
+
+fn curve_checks(description: Deed) -> List<Finding> {
+  var checks = List<Finding>()
+  for i, call in description.calls {
+    if call is :curve(given) and given.disagrees() {
+      checks.push(curve_check(i + 1, given, description.unit))
+    }
+  }
+
+  checks
+}
+
+fn curve_check(number: Int, given: Curve, unit: Unit) -> Finding {
+  arc = given.arc else panic("only a given arc can disagree")
+  stated = unit.length_text(given.chord_length())
+  made = unit.length_text_like(curve.chord_of_arc(arc, given.radius), arc)
+  Finding {
+    heading: "Curve check",
+    clauses: ["call {number} has a chord of {stated}, but its radius and arc give {made}"],
+    is_warning: true,
+  }
 }
 
 // Whether these words give a misclosure's own length and bearing, or as much as is known of it.

@@ -135,3 +135,33 @@ test "a slight overshoot neither brings a warning nor hides one" {
   expect finding("Area", lot).ends_with("across the gap")
   expect finding("Area", lot.replace("\nN 90 0 0 E 100", backward)).ends_with("twice or backward")
 }
+
+test "each curve that disagrees has its own line after the area, in order" {
+  description = deed.read("""
+    unit: meters
+    curve left, radius 50, arc 64.35, chord N 0 0 0 E 60.0201
+    curve left, radius 50, arc 64.35, chord N 0 0 0 E 60.01
+    N 0 0 0 E 5
+    curve right, radius 5000, arc 2000.001, chord N 0 0 0 E 1900
+    """)
+  lines = findings(description, traverse.walk(description))[4..].map(each => each.text())
+  expect lines == [
+    "call 1 has a chord of 60.0201 m, but its radius and arc give 60.00 m",
+    "call 4 has a chord of 1,900.00 m, but its radius and arc give 1,986.694 m",
+  ]
+}
+
+test "the perimeter counts each arc as it's shown" {
+  // Each of these arcs is 64.35011, so unrounded they'd add up to 6,435.01.
+  expect finding("Perimeter", "curve left, radius 50, chord N 0 0 0 E 60\n".repeat(100))
+    == "6,435.00 ft in 100 calls"
+}
+
+test "a tiny gap is only said to be above zero if every curve has a chord" {
+  faint = "curve left, radius 9, chord N 0 0 0 E 2\nS 0 0 1 E 1\nS 0 0 1 W 1"
+  expect finding("Misclosure", faint) == "above zero, but less than 1 in 1,000,000,000"
+
+  // This arc's chord runs due east, to the last digit that a float has.
+  flat = "N 90 0 0 E 1\ncurve left, radius 9e12, arc 0.000001\nN 90 0 0 W 1.000001"
+  expect finding("Misclosure", flat) == "less than 1 in 1,000,000,000"
+}
