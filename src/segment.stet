@@ -18,9 +18,12 @@ pub fn Segment.length(self) -> F64 {
 }
 
 pub fn Segment.at(self, fraction: F64) -> Point {
+  if fraction == 1.0 { return @to }
   bend = @bend else return @from.mix(@to, fraction)
   @from + bend.chord_to(fraction)
 }
+
+pub fn Bend.curvature(self) -> F64 { @sweep.sign() / @radius }
 
 pub fn Bend.chord_to(self, fraction: F64) -> Point {
   @way_at(fraction / 2.0) * (2.0 * @radius * (@sweep.abs() * fraction / 2.0).sin())
@@ -33,10 +36,18 @@ pub fn Bend.way_at(self, fraction: F64) -> Point {
 pub fn Segment.part(self, start: F64, end: F64) -> Segment {
   Segment {
     from: @at(start),
-    to: if end == 1.0 { @to } else { @at(end) },
+    to: @at(end),
     bend: @bend.map(bend => {
       Bend { ..bend, leaving: bend.way_at(start), sweep: bend.sweep * (end - start) }
     }),
+  }
+}
+
+pub fn Segment.reversed(self) -> Segment {
+  Segment {
+    from: @to,
+    to: @from,
+    bend: @bend.map(bend => Bend { ..bend, leaving: -bend.way_at(1.0), sweep: -bend.sweep }),
   }
 }
 

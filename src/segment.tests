@@ -14,8 +14,10 @@ fn arc_of(start: u8, sweep: i8) -> Segment {
 test "an arc and its parts keep to their circle" (start: u8, sweep: i8) {
   arc = arc_of(start, sweep)
   part = arc.part(0.25, 0.75)
-  expect (arc.at(1.0) - arc.to).length() < 1e-12
-  expect (part.at(0.5) - arc.at(0.5)).length() < 1e-12 and (part.at(1.0) - part.to).length() < 1e-12
+  expect (arc.at(1.0 - 1e-15) - arc.to).length() < 1e-12
+  expect (part.at(0.5) - arc.at(0.5)).length() < 1e-12
+  expect (part.at(1.0 - 1e-15) - part.to).length() < 1e-12
+  expect (arc.reversed().at(0.7) - arc.at(0.3)).length() < 1e-12
   expect (arc.at(0.3) - vec2(3.0, 4.0)).length().is_near(10.0, 1e-12)
 }
 
