@@ -1,6 +1,7 @@
 // Finds where a boundary crosses itself. That's the usual sign of a call in the wrong quadrant, and
 // it spoils the area, since loops that run opposite ways cancel.
 import extra/space/bvh
+import ./cuts { Cut }
 import ./enclosure
 import ./segment { Segment }
 import ./traverse { Point, Traverse }
@@ -12,27 +13,44 @@ pub data Crossing { earlier: Int, later: Int? }
 // again, so it's let pass if the loop that it makes is under this share of the area.
 const overshoot_share = 0.001
 
+// Where a curve doubles back along the call next to it, the deed's rounding often makes the two
+// cross. That's a touch if their sliver is under both this share of the area and this many square
+// units, which is too few to print.
+const sliver_share = 1e-6
+const max_sliver = 0.001
+
 // This share of the perimeter is well above the rounding error in a corner.
 const rounding_share = 1e-12
 
-// Returns the earliest line that another crosses. Lines that only touch or retrace don't count.
-pub fn first(walked: Traverse) -> Crossing? {
-  corners = walked.corners
-  calls = corners.size - 1
-  var segments = List.filled_by(calls, i => Segment { from: corners[i], to: corners[i + 1] })
-  if walked.misclosure is :measured(_) {
-    segments.push(Segment { from: corners[calls], to: corners[0] })
-  }
+// `ring` has the calls and then the gap. The last two are the limits on the loops that are let
+// pass.
+type Figure { ring: List<Segment>, perimeter: F64, tolerance: F64, sliver: F64, overshoot: F64 }
 
-  tolerance = length_of(corners) * rounding_share
-  tree = bvh.new(segments.map(side => side.bounds()))
+fn Figure.of(walked: Traverse) -> Figure {
+  ring = traverse.ring_of(walked.corners, walked.legs)
+  perimeter = ring[..walked.legs.size].map(side => side.length()).sum()
+  has_curve = walked.legs.any(leg => leg.bend is not none)
+  sliver = if has_curve { min(walked.area * sliver_share, max_sliver) } else { 0.0 }
+
+  // Calls that close have no overshoot.
+  overshoot = if walked.misclosure is :zero { sliver } else { walked.area * overshoot_share }
+  Figure { ring, perimeter, tolerance: perimeter * rounding_share, sliver, overshoot }
+}
+
+// Returns the earliest line or arc that another crosses. Those that only touch or retrace don't
+// count.
+pub fn first(walked: Traverse) -> Crossing? {
+  figure = Figure.of(walked)
+  calls = walked.legs.size
+  sides = figure.ring[..if walked.misclosure is :measured(_) { calls + 1 } else { calls }]
+  tree = bvh.new(sides.map(side => side.bounds()))
   var nearby = List<Int>()
-  for i, side in segments {
+  for i, side in sides {
     tree.query_box(side.bounds(), edit nearby)
     nearby.retain(j => {
-      j > i
-        and meeting(side, segments[j], tolerance) is some(point)
-        and not (i == 0 and j == calls - 1 and is_overshoot(walked, point))
+      j > i and cuts.between(side, sides[j], figure.tolerance).any(cut => {
+        not figure.is_small_loop(i, j, cut) and not figure.is_overshoot(i, j, cut)
+      })
     })
 
     if nearby.min() is some(j) {
@@ -43,11 +61,27 @@ pub fn first(walked: Traverse) -> Crossing? {
   none
 }
 
+// Whether a side cuts the one before it only in a small loop around their corner.
+fn Figure.is_small_loop(self, earlier: Int, later: Int, cut: Cut) -> Bool {
+  if later != earlier + 1 { return false }
+  around = [@ring[earlier].part(cut.first, 1.0), @ring[later].part(0.0, cut.second)]
+  segment.signed_area(around).abs() < if later == @ring.size - 1 { @overshoot } else { @sliver }
+}
+
+// Whether the last call or the gap cuts the first call only in a small loop around the beginning.
+fn Figure.is_overshoot(self, earlier: Int, later: Int, cut: Cut) -> Bool {
+  if earlier != 0 or later < @ring.size - 2 { return false }
+  var around: List<Segment> = [@ring[later].part(cut.second, 1.0)]
+  around.extend(@ring[later + 1..])
+  around.push(@ring[0].part(0.0, cut.first))
+  segment.signed_area(around).abs() < @overshoot
+}
+
 // Whether a boundary in which `first` found no crossing goes around some land twice, or backward.
 pub fn miscounts_land(walked: Traverse) -> Bool {
-  perimeter = length_of(walked.corners)
-  tolerance = perimeter * rounding_share
-  enclosure.miscounted_area(without_overshoot(walked, tolerance)) > tolerance * perimeter
+  figure = Figure.of(walked)
+  enclosure.miscounted_area(without_overshoot(walked, figure.tolerance))
+    > figure.tolerance * figure.perimeter
 }
 
 fn without_overshoot(walked: Traverse, tolerance: F64) -> List<Point> {
@@ -55,32 +89,6 @@ fn without_overshoot(walked: Traverse, tolerance: F64) -> List<Point> {
   calls = corners.size - 1
   leaving = Segment { from: corners[0], to: corners[1] }
   arriving = Segment { from: corners[calls - 1], to: corners[calls] }
-  point = meeting(leaving, arriving, tolerance) else return corners
-  corners[1..calls] + [point]
-}
-
-fn length_of(corners: [Point]) -> F64 {
-  List.filled_by(corners.size - 1, i => (corners[i + 1] - corners[i]).length()).sum()
-}
-
-fn is_overshoot(walked: Traverse, point: Point) -> Bool {
-  corners = walked.corners
-  loop_area = (corners[corners.size - 1] - point).cross(corners[0] - point).abs() / 2.0
-  loop_area < walked.area * overshoot_share
-}
-
-fn meeting(side: Segment, other: Segment, tolerance: F64) -> Point? {
-  _ = try cut_of(other, side, tolerance)
-  other.from.mix(other.to, try cut_of(side, other, tolerance))
-}
-
-// Returns the fraction of `other` at which `side`'s line, extended, passes between its ends.
-fn cut_of(side: Segment, other: Segment, tolerance: F64) -> F64? {
-  way = try (side.to - side.from).normalize()
-  (start, end) = (way.cross(other.from - side.from), way.cross(other.to - side.from))
-  if min(start, end) < -tolerance and max(start, end) > tolerance {
-    start / (start - end)
-  } else {
-    none
-  }
+  [cut] = cuts.between(leaving, arriving, tolerance) else return corners
+  corners[1..calls] + [arriving.at(cut.second)]
 }

@@ -77,3 +77,63 @@ test "an overshoot of any size up to a foot leaves a square mile's area trusted"
   walked = traverse.walk(Deed { calls })
   expect first(walked) is none and not miscounts_land(walked)
 }
+
+test "chords cross nothing" {
+  // The spur stops short of the arc, well beyond its chord.
+  spur = "N 90 0 0 W 50\nN 0 0 0 E 60\nS 0 0 0 E 60\nN 90 0 0 W 50"
+  lot = "N 0 0 0 E 20\ncurve right, radius 50, chord N 90 0 0 E 100\nS 0 0 0 E 20\n{spur}"
+  expect first_in(lot) is none
+  expect first_in(lot.replace(" 60", " 70")) is none
+  expect first_in(lot.replace(" 60", " 70.000001")) == Crossing { earlier: 2, later: 5 }
+}
+
+test "an arc may touch a line, but not dip through it" {
+  lot = "N 0 0 0 E 50\ncurve left, radius 50, chord N 90 0 0 E 100\nS 0 0 0 E 50\nN 90 0 0 W 100"
+  expect first_in(lot) is none
+  expect first_in(lot.replace("E 50", "E 49.99")) == Crossing { earlier: 2, later: 4 }
+}
+
+test "a curve can cross the call next to it, or the gap" {
+  expect first_in("N 0 0 0 E 100\ncurve left, radius 30, chord S 10 0 0 E 59")
+    == Crossing { earlier: 1, later: 2 }
+  expect first_in("N 90 0 0 E 100\nN 0 0 0 E 100\ncurve left, radius 30, arc 170")
+    == Crossing { earlier: 3, later: none }
+}
+
+test "a clipped corner isn't crossed by the rounding of its chord" (start: Bearing) {
+  // The true chord is 35.3553.
+  ways = [0, 90, 225].map(degrees => bearing.text(bearing.turned(start, degrees * 3600)))
+  sides = [
+    "{ways[0]} 25",
+    "{ways[1]} 25",
+    "curve left, radius 25, chord {ways[2]} {each(35.35, 35.36)}",
+  ]
+  at = each(0..3)
+  expect first_in((sides[at..] + sides[..at]).join("\n")) is none
+}
+
+// Returns the first pair of sides whose short straight pieces cross, other than in an overshoot.
+fn first_by_pieces(walked: Traverse) -> Crossing? {
+  sides =
+    traverse.ring_of(walked.corners, walked.legs).map(side => side.points(1e-5 * side.length()))
+  gap = sides.size - 1
+  for i, these in sides {
+    for j in i + 1..sides.size {
+      for (point, here, there) in parcels.crossings(these, sides[j]) {
+        by_beginning = sides[j][there..] + sides[j + 1..].join([]) + these[..here] + [point]
+        by_end = these[here..] + sides[j][..there] + [point]
+        limit = walked.area / 1000.0
+        if i == 0 and j >= gap - 1 and parcels.area_inside(by_beginning) < limit { continue }
+        if i == gap - 1 and parcels.area_inside(by_end) < limit { continue }
+        return Crossing { earlier: i + 1, later: if j < gap { j + 1 } else { none } }
+      }
+    }
+  }
+
+  none
+}
+
+test "winding calls cross where their short pieces first do" {
+  walked = traverse.walk(Deed { calls: parcels.winding(each(0..300)) })
+  expect first(walked) == first_by_pieces(walked)
+}

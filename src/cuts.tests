@@ -1,5 +1,6 @@
 import random
 import vectors { vec2 }
+import ./parcels
 import ./segment { Bend }
 
 fn arc_from(from: Point, bend: Bend) -> Segment {
@@ -20,28 +21,11 @@ fn any_segment(edit rng: random.Rng) -> Segment {
   }
 }
 
-// Counts the cuts between short straight pieces of two segments.
-fn count_by_pieces(first: Segment, second: Segment) -> Int {
-  (these, those) = (first.points(1e-4), second.points(1e-4))
-  var count = 0
-  for i in 1..these.size {
-    for j in 1..those.size {
-      (a, b, c, d) = (these[i - 1], these[i], those[j - 1], those[j])
-      if (b - a).cross(c - a) * (b - a).cross(d - a) < 0.0
-          and (d - c).cross(a - c) * (d - c).cross(b - c) < 0.0 {
-        count += 1
-      }
-    }
-  }
-
-  count
-}
-
 test "segments cut where their short pieces do" {
   var rng = random.new(each(0..600))
   (first, second) = (any_segment(edit rng), any_segment(edit rng))
   found = between(first, second, 1e-10)
-  expect found.size == count_by_pieces(first, second)
+  expect found.size == parcels.crossings(first.points(1e-4), second.points(1e-4)).size
   expect found.all(cut => (first.at(cut.first) - second.at(cut.second)).length() < 1e-9)
 }
 

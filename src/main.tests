@@ -317,3 +317,20 @@ test "a curve whose figures disagree is reported, and its chord governs" with sc
     """
   expect_reported(source, stdout)
 }
+
+test "a curve that turns the wrong way crosses a call" with scenarios {
+  source = """
+    N 0-00-00 E 20
+    curve left, radius 60, chord N 90-00-00 E 100
+    S 0-00-00 E 20
+    N 90-00-00 W 100
+    """
+  stdout = """
+    Basis of bearings: none stated
+    Perimeter: 258.21 ft in 4 calls
+    Misclosure: none; the calls close exactly
+    Area: 111.91 sq ft (0.0026 acres); unreliable, since call 4 crosses call 2
+
+    """
+  expect_reported(source, stdout)
+}

@@ -101,6 +101,27 @@ fn surveyed(corners: [Vec2<F64>]) -> List<Call> {
 
 fn whole(value: F64) -> Int { value.round().to_int() else panic("a parcel is finite") }
 
+// Returns where two runs of straight pieces cross, by trying every pair. Each crossing comes with
+// the index of the point that follows it in each run.
+pub fn crossings(these: [Vec2<F64>], those: [Vec2<F64>]) -> List<(Vec2<F64>, Int, Int)> {
+  var found = List<(Vec2<F64>, Int, Int)>()
+  for i in 1..these.size {
+    for j in 1..those.size {
+      (a, b, c, d) = (these[i - 1], these[i], those[j - 1], those[j])
+      (from, to) = ((b - a).cross(c - a), (b - a).cross(d - a))
+      if from * to < 0.0 and (d - c).cross(a - c) * (d - c).cross(b - c) < 0.0 {
+        found.push((c.mix(d, from / (from - to)), i, j))
+      }
+    }
+  }
+
+  found
+}
+
+pub fn area_inside(points: [Vec2<F64>]) -> F64 {
+  List.filled_by(points.size, i => points[i].cross(points[(i + 1) % points.size])).sum().abs() / 2.0
+}
+
 test "most irregular parcels are concave" {
   concave = List.filled_by(100, seed => irregular(seed)).count(calls => {
     turns = List.filled_by(calls.size - 1, i => {
