@@ -4,7 +4,7 @@ import extra/space/bvh
 import ./cuts { Cut }
 import ./enclosure
 import ./segment { Segment }
-import ./traverse { Point, Traverse }
+import ./traverse { Traverse }
 
 // These count calls from 1. `later` is none for the line across the gap.
 pub data Crossing { earlier: Int, later: Int? }
@@ -22,8 +22,8 @@ const max_sliver = 0.001
 // This share of the perimeter is well above the rounding error in a corner.
 const rounding_share = 1e-12
 
-// `ring` has the calls and then the gap. The last two are the limits on the loops that are let
-// pass.
+// `ring` has the calls and then the gap. `sliver` and `overshoot` are the areas of the largest
+// loops that are let pass.
 type Figure { ring: List<Segment>, perimeter: F64, tolerance: F64, sliver: F64, overshoot: F64 }
 
 fn Figure.of(walked: Traverse) -> Figure {
@@ -80,15 +80,33 @@ fn Figure.is_overshoot(self, earlier: Int, later: Int, cut: Cut) -> Bool {
 // Whether a boundary in which `first` found no crossing goes around some land twice, or backward.
 pub fn miscounts_land(walked: Traverse) -> Bool {
   figure = Figure.of(walked)
-  enclosure.miscounted_area(without_overshoot(walked, figure.tolerance))
-    > figure.tolerance * figure.perimeter
+
+  // A sliver that's counted backward is off by twice its area.
+  enclosure.miscounted_area(figure.without_overshoot())
+    > figure.tolerance * figure.perimeter + 2.0 * figure.sliver
 }
 
-fn without_overshoot(walked: Traverse, tolerance: F64) -> List<Point> {
-  corners = walked.corners
-  calls = corners.size - 1
-  leaving = Segment { from: corners[0], to: corners[1] }
-  arriving = Segment { from: corners[calls - 1], to: corners[calls] }
-  [cut] = cuts.between(leaving, arriving, tolerance) else return corners
-  corners[1..calls] + [arriving.at(cut.second)]
+// Returns the ring with its first and last calls cut back, to leave out the loops of an overshoot.
+fn Figure.without_overshoot(self) -> List<Segment> {
+  (last, gap) = (@ring.size - 2, @ring.size - 1)
+  var start = 0.0, end = 1.0
+  for cut in cuts.between(@ring[0], @ring[last], @tolerance) {
+    if @is_overshoot(0, last, cut) { (start, end) = (max(start, cut.first), min(end, cut.second)) }
+  }
+
+  // A curve makes the same loop whether it cuts the gap or runs right through the gap's far end.
+  across = @ring[gap].part(-0.001, 1.001)
+  for cut in cuts.between(@ring[0], across, @tolerance) {
+    if @ring[0].part(0.0, cut.first).bulge().abs() < @overshoot { start = max(start, cut.first) }
+  }
+
+  for cut in cuts.between(@ring[last], across, @tolerance) {
+    if @ring[last].part(cut.first, 1.0).bulge().abs() < @overshoot { end = min(end, cut.first) }
+  }
+
+  var ring = copy @ring
+  ring[0] = ring[0].part(start, 1.0)
+  ring[last] = ring[last].part(0.0, end)
+  ring[gap] = Segment { from: ring[last].to, to: ring[0].from }
+  ring
 }

@@ -2,6 +2,7 @@
 // The land inside one can be found by counting squares.
 import random
 import ./bearing { Bearing }
+import ./curve { Curve, Turn }
 import ./deed { Call, Length }
 import ./parcels
 
@@ -40,6 +41,17 @@ pub fn calls_of(legs: [Leg], north: Bearing) -> List<Call> {
       Length.units(leg.squares * 10_000_000),
     )
   )
+}
+
+// Returns the calls for legs of a single square, where each of the grid's edges is bowed the same
+// way whenever it's walked. Every square gains on one side what it loses on the other, so its area
+// stays the same.
+pub fn bowed_calls_of(legs: [Leg], north: Bearing, radius: Length) -> List<Call> {
+  straight = calls_of(legs, north)
+  List.filled_by(legs.size, i => {
+    turn: Turn = if legs[i].quarter < 2 { :left } else { :right }
+    :curve(Curve { turn, radius, chord: parcels.course_of(straight[i]) })
+  })
 }
 
 // Returns how many times the boundary goes around each square that it encloses, which is below zero

@@ -165,3 +165,72 @@ test "a tiny gap is only said to be above zero if every curve has a chord" {
   flat = "N 90 0 0 E 1\ncurve left, radius 9e12, arc 0.000001\nN 90 0 0 W 1.000001"
   expect finding("Misclosure", flat) == "less than 1 in 1,000,000,000"
 }
+
+test "curves that only meet at corners are warned of just when their area is wrong" (
+  seed: Int,
+  way: Bearing,
+) {
+  legs = grid.by_single_squares(grid.wander(seed))
+  calls = grid.bowed_calls_of(legs, each(way, 0, 162_000), each(7.1, 30, 1e6, 9e12))
+  area = findings(Deed { calls }, traverse.walk(Deed { calls }))[3]
+  turns = grid.turns_around_squares(legs)
+  expect area.is_warning == (turns.sum().abs() != turns.size)
+  expect number(area.text().cut(' ').0) == F64(turns.sum().abs() * 100)
+}
+
+test "a parcel that's bent without crossing has no warning" (seed: Int) {
+  walked = traverse.walk(Deed { calls: each(parcels.bent(seed, 1.0), parcels.winding(seed)) })
+  expect crossing.first(walked) is not none or not crossing.miscounts_land(walked)
+}
+
+fn circle(turn: Str, radius: Int, way: Bearing) -> Text {
+  [way, bearing.turned(way, 648_000)]
+    .map(chord => "curve {turn}, radius {radius}, chord {bearing.text(chord)} {2 * radius}\n")
+    .join("")
+}
+
+test "circles that touch are counted once each, or else warned of" (way: Bearing) {
+  (start, back) = (circle("right", 50, way), bearing.turned(way, 648_000))
+  expect finding("Area", start + circle("left", 20, way)) == "6,597.34 sq ft (0.1515 acres)"
+  expect finding("Area", start + circle("right", 20, back)) == "9,110.62 sq ft (0.2092 acres)"
+
+  other = each(start, circle("right", 20, way), circle("left", 20, back))
+  expect finding("Area", start + other).ends_with("twice or backward")
+}
+
+test "a curve may overshoot the beginning a little, on it or to either side" (north: Bearing) {
+  ways = [0, 324_000, 648_000].map(turn => bearing.text(bearing.turned(north, turn)))
+  opening = each(
+    "{ways[0]} 100\ncurve right, radius 30, chord {ways[1]} 60\n{ways[2]} 100",
+    "curve right, radius 30, chord {ways[1]} 60",
+  )
+  radius = each(29.999, 30, 30.001)
+  closing = "{opening}\ncurve right, radius {radius}, arc"
+  expect finding("Area", "{closing} {each(94.25, 94.3, 95, 98)}").ends_with("across the gap")
+}
+
+test "a curve that overshoots by a long way is warned of" {
+  around = "curve right, radius 30, chord N 90 0 0 E 60\ncurve right, radius 30, arc 130"
+  expect finding("Area", around).contains("unreliable")
+}
+
+test "a clipped corner's area has no warning, wherever it begins" (north: Bearing) {
+  ways = [0, 90, 225].map(degrees => bearing.text(bearing.turned(north, degrees * 3600)))
+  (radius, chord) = each((25, 35.35), (25, 35.36), (5, 7.07), (3, 4.25), (900, 1272.8))
+  sides = [
+    "{ways[0]} {radius}",
+    "{ways[1]} {radius}",
+    "curve left, radius {radius}, chord {ways[2]} {chord}",
+  ]
+  at = each(0..3)
+  expect finding("Area", (sides[at..] + sides[..at]).join("\n")).ends_with("across the gap")
+}
+
+test "a curve that's smaller than the rounding of its corners doesn't hide a warning" (
+  way: Bearing,
+) {
+  ways = [0, 432_000, 864_000].map(turn => bearing.text(bearing.turned(way, turn)))
+  speck = "curve right, radius 0.000001, arc 0.000003\n".repeat(200)
+  triangle = ways.map(each => "{each} 1e11\n{speck}").join("")
+  expect finding("Area", triangle + triangle).contains("unreliable")
+}

@@ -81,9 +81,15 @@ pub fn Bend.places_turned(self, angle: F64, step: F64) -> List<F64> {
 }
 
 // Returns the places between the ends where the segment stops running one way along x or y.
-pub fn Segment.turning_places(self) -> List<F64> {
+fn Segment.turning_places(self) -> List<F64> {
   bend = @bend else return []
   bend.places_turned((-bend.leaving.y / bend.leaving.x).atan(), pi / 2.0)
+}
+
+// Splits the segment into parts that each run one way along both x and y.
+pub fn Segment.steady_parts(self) -> List<Segment> {
+  places = [0.0][..] + @turning_places() + [1.0]
+  List.filled_by(places.size - 1, i => @part(places[i], places[i + 1]))
 }
 
 pub fn Segment.bounds(self) -> space.Bounds<F64> {
