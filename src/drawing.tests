@@ -44,6 +44,33 @@ pub fn circle_center(element: Str) -> Spot {
   vec2(float(between(element, " cx='", "'")), float(between(element, " cy='", "'")))
 }
 
+// Splits the boundary at the corners' dots, into the spots of each call.
+pub fn call_spots(page: Str) -> List<List<Spot>> {
+  boundary = spots(page, "boundary")
+  var sides = List<List<Spot>>(), start = 0
+  for dot in elements(page, "corner").map(circle => circle_center(circle)) {
+    if dot.x > sheet.map_side { continue }  // This one is in the enlarged gap.
+    end = start + 1 + (boundary[start + 1..].find(dot) else panic("a dot is on it"))
+    sides.push(copy boundary[start..end + 1])
+    start = end
+  }
+
+  expect start == boundary.size - 1
+  sides
+}
+
+// Returns the spot halfway along a run of them.
+pub fn middle_of(run: [Spot]) -> Spot {
+  lengths = List.filled_by(run.size - 1, i => (run[i + 1] - run[i]).length())
+  var left = lengths.sum() / 2.0
+  for i, length in lengths {
+    if left < length { return run[i].mix(run[i + 1], left / length) }
+    left -= length
+  }
+
+  run[0]
+}
+
 // Returns the words of all the texts of one class, joined as they'd be read.
 pub fn words_of(page: Str, class: Str) -> Text {
   rows = elements(page, class).map(element => between(element, ">", "<"))

@@ -102,7 +102,8 @@ fn lines_of(calls: [Call], view: View) -> List<Line> {
 
 fn inked_by_parcel(view: View) -> Occupancy {
   var inked = Occupancy.new()
-  for i in 1..view.corners.size { inked.add_line(view.corners[i - 1], view.corners[i]) }
+  outline = view.outline()
+  for i in 1..outline.size { inked.add_line(outline[i - 1], outline[i]) }
   inked.add_line(view.end(), view.beginning())
   for corner in view.corners { inked.add_circle(corner, sheet.corner_radius) }
   inked.add_circle(view.beginning(), sheet.beginning_radius)

@@ -7,7 +7,8 @@ import ./layout
 import ./line_table { LineTable }
 import ./panel { Panel }
 import ./report { Finding }
-import ./sheet { Spot, View, map_side }
+import ./segment { Segment }
+import ./sheet { View, map_side }
 import ./svg
 import ./traverse { Misclosure, Traverse }
 
@@ -31,7 +32,7 @@ fn compose(description: Deed, walked: Traverse, findings: [Finding]) -> Html {
   spec end = corners[corners.size - 1]
 
   // The boundary has every corner as it was walked, and a gap is dashed and ringed.
-  claim svg.has(result, svg.line("boundary", corners))
+  claim svg.has(result, svg.line("boundary", fitted.outline()))
   claim if walked.misclosure is not :zero {
     svg.has(result, svg.line("gap", [end, corners[0]]))
       and svg.has(result, svg.circle("gap-ring", end, 10.0))
@@ -105,25 +106,23 @@ fn frame(width: F64, height: F64, map_bottom: F64) -> Html {
 
 // The boundary is an open line, which ends wherever the last call does.
 fn parcel(view: View) -> Html {
-  claim svg.has(result, svg.line("boundary", view.corners))
+  claim svg.has(result, svg.line("boundary", view.outline()))
 
-  var marks = svg.polygon("parcel", view.corners)
-  marks.add(svg.line("boundary", view.corners))
-  for i in 1..view.corners.size {
-    marks.add(direction_mark(view.corners[i - 1], view.corners[i]))
-  }
-
+  outline = view.outline()
+  var marks = svg.polygon("parcel", outline)
+  marks.add(svg.line("boundary", outline))
+  for i in 0..view.legs.size { marks.add(direction_mark(view.side(i))) }
   for corner in view.corners[1..] { marks.add(svg.circle("corner", corner, sheet.corner_radius)) }
   marks.add(svg.circle("beginning", view.beginning(), sheet.beginning_radius))
   marks
 }
 
 // A label may read against its call's direction, so a line that has room gets an arrowhead.
-fn direction_mark(from: Spot, to: Spot) -> Html {
-  if (to - from).length() < 50.0 { return "" }
-  ahead = (to - from).normalize_or_zero()
+fn direction_mark(side: Segment) -> Html {
+  if side.length() < 50.0 { return "" }
+  ahead = side.bend?.way_at(0.5) else (side.to - side.from).normalize_or_zero()
   aside = vec2(-ahead.y, ahead.x) * 3.5
-  base = from.mix(to, 0.5) - ahead * 5.0
+  base = side.at(0.5) - ahead * 5.0
   svg.polygon("direction", [base + aside, base + ahead * 10.0, base - aside])
 }
 

@@ -4,6 +4,7 @@ import ./deed { Basis, Call }
 import ./drawing { between, drawn, elements, float, label_center, label_degrees, spots }
 import ./model
 import ./parcels { Side, Steps }
+import ./sheet { Spot }
 
 const square = "N 20 0 0 E 50\nS 70 0 0 E 50\nS 20 0 0 W 50\nN 70 0 0 W 50"
 
@@ -334,4 +335,49 @@ test "a gap that may be zero is ringed and printed in red, and isn't enlarged" {
   expect elements(page, "gap").size == 1 and elements(page, "gap-ring").size == 1
   expect drawing.words_of(page, "warning") == "less than 1 in 1,000,000,000"
   expect elements(page, "detail-gap").is_empty()
+}
+
+// Returns how far a spot is from the circle through three others.
+fn off_circle(spot: Spot, from: Spot, middle: Spot, to: Spot) -> F64 {
+  (a, b, p) = (from - middle, to - middle, spot - middle)
+  normal = (b * a.length_squared() - a * b.length_squared()).perpendicular()
+  (p.dot(normal) - p.length_squared() * b.cross(a)).abs() / normal.length()
+}
+
+test "curves are drawn smooth and to scale, shaded and on the map" (seed: Int, north: Bearing) {
+  calls = each(parcels.bent(seed, 6.0), parcels.winding(seed))
+  (page, expected) = (drawn(Deed { calls, basis: Basis { north } }), model.survey(calls))
+  (bar, boundary) = (spots(page, "scale-bar"), spots(page, "boundary"))
+  stated = float(drawing.words_of(page, "scale").trim_suffix(" ft").replace(",", ""))
+  scale = (bar[2] - bar[1]).length() / stated
+  radians = (F64(north) / 3600.0).to_radians()
+  (up, right) = (vec2(radians.sin(), -radians.cos()), vec2(radians.cos(), radians.sin()))
+
+  for i, run in drawing.call_spots(page) {
+    from = run[0]
+    [middle, to] = [expected.middles[i], expected.steps[i]].map(
+      step => from + (right * step.x + up * step.y) * scale
+    ) else panic("there are two")
+    expect (run[run.size - 1] - to).length() < 0.07
+    expect (drawing.middle_of(run) - middle).length() < 0.1
+    if (middle - from).length() < 1.0 { continue }
+    for j in 1..run.size {
+      expect off_circle(run[j - 1].mix(run[j], 0.5), from, middle, to) < 0.1
+    }
+  }
+
+  // The parcel fills the map one way or the other, bulges and all.
+  reach = boundary.map(spot => (spot - vec2(425.0, 425.0)).max_abs_component()).max() else 0.0
+  expect 314.98 <= reach <= 315.0
+
+  around = (expected.perimeter + expected.gap.length()) * scale
+  area = expected.area * scale * scale
+  expect spots(page, "parcel") == boundary
+  expect (parcels.area_inside(boundary) - area).abs() < 0.02 * around + area * 1.2e-4
+}
+
+test "a curve's arrowhead is at its middle, and points along it" {
+  page = drawn(deed.read("curve {each("left", "right")}, radius 50, arc 250, chord N 0 0 0 E 60"))
+  middle = drawing.middle_of(spots(page, "boundary"))
+  expect (spots(page, "direction")[1] - middle - vec2(0.0, -5.0)).length() < 0.05
 }

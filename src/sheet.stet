@@ -22,6 +22,9 @@ pub const ring_radius = 10.0
 // The parcel leaves this much of the map free on each side, for labels.
 const parcel_margin = 110.0
 
+// An arc is drawn in pieces that stray no farther from it than a spot does when it's written out.
+pub const arc_error = 0.01
+
 // `north` is the way that the deed's north points, clockwise from the top of the sheet.
 // The parcel keeps to its margin, give or take rounding, and the claims on labels rely on that.
 pub data View { north: Bearing, pixels_per_unit: F64, corners: List<Spot>, legs: List<Leg> }
@@ -80,3 +83,10 @@ pub fn View.beginning(self) -> Spot { @corners[0] }
 pub fn View.end(self) -> Spot { @corners[@corners.size - 1] }
 pub fn View.side(self, call: Int) -> Segment { traverse.side_of(@corners, @legs, call) }
 pub fn View.middle(self, call: Int) -> Spot { @side(call).at(0.5) }
+
+// Returns every corner in order, with enough spots between them to draw each arc smooth.
+pub fn View.outline(self) -> List<Spot> {
+  var spots: List<Spot> = [@corners[0]]
+  for i in 0..@legs.size { spots.extend(@side(i).points(arc_error)[1..]) }
+  spots
+}
