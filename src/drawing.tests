@@ -89,7 +89,7 @@ fn unescaped(words: Str) -> Text { words.replace("&#39;", "'").replace("&quot;",
 table glyph_width(glyph: Char) -> Int {
   'W'                             => 944
   'm'                             => 833
-  'N'                             => 722
+  'N' or 'C'                      => 722
   'S' or 'E'                      => 667
   '°'                             => 400
   '"'                             => 355
@@ -117,7 +117,7 @@ pub fn table_rows(page: Str) -> List<List<Cell>> {
 }
 
 fn form_of(element: Str) -> Form {
-  if element.contains(">L") {
+  if element.contains(">L") or element.contains(">C") {
     :tag
   } else if element.count("<tspan") == 2 {
     :stacked
@@ -126,10 +126,10 @@ fn form_of(element: Str) -> Form {
   }
 }
 
-// A label as it's written, with its call's line and the leader that's written just before it.
-// `along` is the way that it reads, and `half` is half of its width and height.
+// A label as it's written, with the spots of its call's line or arc, and the leader that's written
+// just before it. `along` is the way that it reads, and `half` is half of its width and height.
 pub data Written {
-  line: (Spot, Spot),
+  run: List<Spot>,
   leader: List<Spot>?,
   center: Spot,
   along: Spot,
@@ -140,7 +140,7 @@ pub data Written {
 
 pub fn written_labels(description: Deed) -> List<Written> {
   page = drawn(description)
-  (rows, boundary) = (page.lines(), spots(page, "boundary"))
+  (rows, runs) = (page.lines(), call_spots(page))
   var labels = List<Written>()
   for at, row in rows {
     if not row.contains(" class='label'") { continue }
@@ -149,7 +149,7 @@ pub fn written_labels(description: Deed) -> List<Written> {
     font_size = float(between(row, "font-size='", "'"))
     style = Style { font_size, form: form_of(row) }
     labels.push(Written {
-      line: (boundary[i], boundary[i + 1]),
+      run: runs[i],
       leader: if rows[at - 1].contains(" class='leader'") { points_of(rows[at - 1]) } else { none },
       center: label_center(row),
       along: vec2(radians.cos(), radians.sin()),

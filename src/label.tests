@@ -1,3 +1,4 @@
+import ./curve { Curve }
 import ./deed { Course }
 import ./drawing { ems }
 import ./parcels
@@ -32,4 +33,10 @@ test "a tag gives only its call's number" {
 
   expect tag.draw(:feet).text()
     == "<text class='label' transform='translate(30.00,40.00) rotate(90.0000)' font-size='8'><tspan y='0.35em'>L12</tspan></text>\n"
+}
+
+test "a curve's tag fits the space that's kept for it" (number: u32) {
+  call = Call.curve(Curve { turn: :left, radius: 9, arc: 9 })
+  expect Style { font_size: 10.0, form: :tag }.extent(number, call, :feet).x
+    >= ems("C{number}") * 10.0
 }

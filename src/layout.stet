@@ -77,8 +77,17 @@ pub fn place_labels(description: Deed, view: View, beginning_tag: Block) -> List
   labels
 }
 
-// A call as it lies on the sheet. `along` and `outward` have a length of 1.
-type Line { number: Int, call: Call, middle: Spot, length: F64, along: Step, outward: Step }
+// A call as it lies on the sheet. `along` and `outward` have a length of 1. A curve's are those at
+// its middle, and `curl` is its curvature, which is above zero if its ends bend outward.
+type Line {
+  number: Int,
+  call: Call,
+  middle: Spot,
+  length: F64,
+  along: Step,
+  outward: Step,
+  curl: F64,
+}
   claim sheet.is_inside(@middle, 100.0)
 
 fn lines_of(calls: [Call], view: View) -> List<Line> {
@@ -89,7 +98,7 @@ fn lines_of(calls: [Call], view: View) -> List<Line> {
   // The sheet's y runs down, so an area above zero means a clockwise walk, whose outside is on its
   // left.
   area = segment.signed_area(traverse.ring_of(view.corners, view.legs))
-  turn = if area > 0.0 { -quarter_turn } else { quarter_turn }
+  (turn, outward_sign) = if area > 0.0 { (-quarter_turn, -1.0) } else { (quarter_turn, 1.0) }
   List.filled_by(calls.size, i => Line {
     number: i + 1,
     call: calls[i],
@@ -97,8 +106,12 @@ fn lines_of(calls: [Call], view: View) -> List<Line> {
     length: view.side(i).length(),
     along: view.heading(view.legs[i].bearing),
     outward: view.heading(bearing.turned(view.legs[i].bearing, turn)),
+    curl: (view.legs[i].bend?.curvature() else 0.0) * outward_sign,
   })
 }
+
+// A curve has too many figures for the map.
+fn Line.takes(self, style: Style) -> Bool { @call is :line(_) or style.form is :tag }
 
 fn inked_by_parcel(view: View) -> Occupancy {
   var inked = Occupancy.new()
@@ -113,29 +126,34 @@ fn inked_by_parcel(view: View) -> Occupancy {
   inked
 }
 
-// Uses the largest font that has room for every full label, or else tags.
 fn arrange(lines: [Line], unit: Unit, inked: Occupancy) -> List<Position> {
   claim result.size == lines.size
   claim every i, position in result { position.is_tied_to(lines[i].middle) }
 
-  for font_size in font_sizes {
-    var plan = Plan.new(lines, inked)
-    plan.add_beside(lines, unit, full_choices(font_size))
-    plan.add_leaders(lines, unit, Style { font_size, form: :stacked })
-    if plan.is_complete() { return plan.finish(lines, unit) }
-  }
-
-  arrange_with_tags(lines, unit, inked)
+  with_tags(lines, unit, plan_full_labels(lines, unit, inked)).finish(lines, unit)
 }
 
-// Only the calls with room beside their own lines keep their full labels, since any on leaders
-// would take the room that the tags need.
-fn arrange_with_tags(lines: [Line], unit: Unit, inked: Occupancy) -> List<Position> {
-  claim result.size == lines.size
-  claim every i, position in result { position.is_tied_to(lines[i].middle) }
+// Uses the largest font that has room for every straight call's full label.
+fn plan_full_labels(lines: [Line], unit: Unit, inked: Occupancy) -> Plan {
+  claim are_tied(result.positions, lines)
 
-  var full_labels = Plan.new(lines, inked)
-  full_labels.add_beside(lines, unit, full_choices(label.min_legible_size))
+  for font_size in font_sizes {
+    var plan = Plan.new(lines, inked)
+    on_leader = Style { font_size, form: :stacked }
+    plan.add_beside(lines, unit, full_choices(font_size))
+    plan.add_leaders(lines, unit, on_leader)
+    if plan.waiting().all(i => not lines[i].takes(on_leader)) { return plan }
+  }
+
+  // The plat is crowded. Only the calls with room beside their own lines keep their full labels,
+  // since any on leaders would take the room that the tags need.
+  var crowded = Plan.new(lines, inked)
+  crowded.add_beside(lines, unit, full_choices(label.min_legible_size))
+  crowded
+}
+
+fn with_tags(lines: [Line], unit: Unit, full_labels: Plan) -> Plan {
+  claim if are_tied(full_labels.positions, lines) { are_tied(result.positions, lines) }
 
   var plan = copy full_labels
   for font_size in tag_sizes {
@@ -152,7 +170,7 @@ fn arrange_with_tags(lines: [Line], unit: Unit, inked: Occupancy) -> List<Positi
     plan.add_crossing_leaders(lines, unit, tag(font_size), :anything)
   }
 
-  plan.finish(lines, unit)
+  plan
 }
 
 fn tag(font_size: FontSize) -> Style { Style { font_size, form: :tag } }
@@ -206,7 +224,7 @@ fn Plan.add_beside(edit self, lines: [Line], unit: Unit, choices: [(Style, Side)
 fn Plan.add_leaders(edit self, lines: [Line], unit: Unit, style: Style) {
   claim if are_tied(old @positions, lines) { are_tied(@positions, lines) }
 
-  var waiting = @waiting()
+  var waiting = @waiting().filter(i => lines[i].takes(style))
   without_leaders = copy @inked
 
   // A label can wall in a neighbor's line, so those that found no room go first the next time.
@@ -264,12 +282,11 @@ fn Line.block(self, style: Style, unit: Unit, side: Side) -> Block {
 // far again beyond the label, since a label that's nearer to another line would be read as that
 // one's.
 fn Line.lane(self, block: Block, side: Side) -> Block {
+  // An arc's own ink may bend into the space between it and the label.
+  sag = max(@curl * side, 0.0) * block.width * block.width / 8.0
+  near = min(own_ink + sag, clearance)
   far = 2.0 * clearance + block.height
-  Block {
-    ..block,
-    center: @middle + @outward * (side * (own_ink + far) / 2.0),
-    height: far - own_ink,
-  }
+  Block { ..block, center: @middle + @outward * (side * (near + far) / 2.0), height: far - near }
 }
 
 fn Line.place_beside(
@@ -281,6 +298,7 @@ fn Line.place_beside(
   claim if result is some(position) { position.is_tied_to(@middle) }
 
   for (style, side) in choices {
+    if not @takes(style) { continue }
     block = @block(style, unit, side)
     if block.width <= @length and inked.has_room_for(@lane(block, side)) {
       inked.add(block)

@@ -13,7 +13,8 @@ fn labels_of(calls: [Call], north: Bearing) -> List<Written> {
   drawing.written_labels(Deed { calls, basis: Basis { north } })
 }
 
-fn middle(label: Written) -> Spot { (label.line.0 + label.line.1) / 2.0 }
+fn middle(label: Written) -> Spot { drawing.middle_of(label.run) }
+fn end(label: Written) -> Spot { label.run[label.run.size - 1] }
 fn across(way: Spot) -> Spot { vec2(-way.y, way.x) }
 
 // Returns how far a label reaches from its center in one direction.
@@ -43,8 +44,15 @@ fn is_struck(label: Written, from: Spot, to: Spot) -> Bool {
   })
 }
 
-fn distance(spot: Spot, line: (Spot, Spot)) -> F64 {
-  (from, to) = line
+fn is_struck_by(label: Written, run: [Spot]) -> Bool {
+  List.filled_by(run.size - 1, i => i).any(i => is_struck(label, run[i], run[i + 1]))
+}
+
+fn distance(spot: Spot, run: [Spot]) -> F64 {
+  List.filled_by(run.size - 1, i => distance_to_line(spot, run[i], run[i + 1])).min() else 0.0
+}
+
+fn distance_to_line(spot: Spot, from: Spot, to: Spot) -> F64 {
   if from == to { return (spot - from).length() }
   share = ((spot - from).dot(to - from) / (to - from).length_squared()).clamp(0.0, 1.0)
   (spot - from.mix(to, share)).length()
@@ -57,13 +65,15 @@ fn expect_on_map_and_tied_to_line(labels: [Written]) {
       expect (label.center.dot(way) - 425.0).abs() + reach(label, way) < 405.01
     }
 
+    // An arc's middle is read from pieces, which add their own error.
+    error = if label.run.size == 2 { 0.02 } else { 0.05 }
     if label.leader is some(leader) {
-      expect leader.size == 2 and (leader[0] - middle(label)).length() < 0.02
+      expect leader.size == 2 and (leader[0] - middle(label)).length() < error
       expect outside(label, leader[1]).abs() < 0.02
     } else {
       // It's centered on its line, with 5 pixels between them.
-      expect label.along.dot(middle(label) - label.center).abs() < 0.02
-      expect (outside(label, middle(label)) - 5.0).abs() < 0.02
+      expect label.along.dot(middle(label) - label.center).abs() < error
+      expect (outside(label, middle(label)) - 5.0).abs() < error
     }
   }
 }
@@ -74,7 +84,7 @@ fn expect_legible(labels: [Written]) {
   for i, label in labels {
     expect label.font_size >= 8.0
     for j, other in labels {
-      expect not is_struck(label, other.line.0, other.line.1)
+      expect not is_struck_by(label, other.run)
       if j == i { continue }
       expect not overlap(label, other)
 
@@ -86,7 +96,7 @@ fn expect_legible(labels: [Written]) {
       // With no leader, a label is taken to belong to the nearest line. Two lines within 2.5 pixels
       // of each other are drawn as one.
       if label.leader is none {
-        expect distance(label.center, other.line) > distance(label.center, label.line) - 2.5
+        expect distance(label.center, other.run) > distance(label.center, label.run) - 2.5
       }
     }
   }
@@ -122,10 +132,10 @@ fn has_room_beside(labels: [Written], call: Int, side: F64) -> Bool {
   own = labels[call]
   center = middle(own) + across(own.along) * (side * 16.0)
   strip = Written { ..own, center, half: vec2(36.0, 18.0) }
-  (own.line.1 - own.line.0).length() > 72.0
-    and distance_to(strip, labels[0].line.0) > 65.0  // The ring and P.O.B. are within this.
+  (end(own) - own.run[0]).length() > 72.0
+    and distance_to(strip, labels[0].run[0]) > 65.0  // The ring and P.O.B. are within this.
     and labels.all(other => {
-      (other == own or not is_struck(strip, other.line.0, other.line.1))
+      (other == own or not is_struck_by(strip, other.run))
         and (other.is_tag or not overlap(strip, other))
     })
 }
@@ -196,7 +206,7 @@ fn distance_to(label: Written, spot: Spot) -> F64 {
 test "the gap's ring doesn't strike through the last call's label" {
   lot = deed.read("N 0 0 0 E 630\nN 90 0 0 E 175\nS 0 0 0 E 630\nN 90 0 0 W 174.9")
   last = drawing.written_labels(lot)[3]
-  expect distance_to(last, last.line.1) > 10.0
+  expect distance_to(last, end(last)) > 10.0
 }
 
 // As with lines, up to a pixel doesn't count.
@@ -217,4 +227,43 @@ test "no label of an irregular parcel covers a ring or a dot" (seed: Int, north:
 
 test "no label along a creek covers a ring or a dot" (seed: Int, bends: Bends, north: Bearing) {
   expect_circles_are_clear(Deed { calls: parcels.creek(seed, bends), basis: Basis { north } })
+}
+
+test "labels are legible among curves, and just the curves have C tags" (
+  seed: Int,
+  north: Bearing,
+) {
+  calls = each(parcels.bent(seed, 1.5), parcels.bent(seed, 6.0), parcels.winding(seed))
+  labels = labels_of(calls, north)
+  expect_legible(labels)
+  expect_circles_are_clear(Deed { calls, basis: Basis { north } })
+
+  written = drawing.elements(drawing.drawn(Deed { calls, basis: Basis { north } }), "label")
+  for i, label in labels {
+    expect (drawing.label_words(written[i]) == ["C{i + 1}"]) == (calls[i] is :curve(_))
+    expect -90.0 < drawing.label_degrees(written[i]) <= 90.0
+    expect label.along.cross(end(label) - label.run[0]).abs() < 0.02
+  }
+}
+
+test "a curve's tag doesn't crowd a plat, even if it has no room itself" {
+  knot = "curve right, radius 0.01, arc 0.03\n".repeat(each(1, 300))
+  lot = "N 0 0 0 E 500\nN 90 0 0 E 10\nS 45 0 0 E 100\nS 0 0 0 E 400\n{knot}N 90 0 0 W 80"
+  labels = drawing.written_labels(deed.read(lot))
+  expect labels.count(label => not label.is_tag and label.font_size == 13.0) == 5
+  expect labels[1].leader is not none
+}
+
+test "a curve's tag stands outside the parcel, whichever way the curve bends" (north: Bearing) {
+  curved = "curve {each("left", "right")}, radius {each(26, 60)}, chord N 90 0 0 W 50"
+  lot = deed.read("N 0 0 0 E 300\nN 90 0 0 E 250\nS 0 0 0 E 300\nN 90 0 0 W 100\n{curved}")
+  labels = labels_of(lot.calls, north)
+  tag = labels[4]
+  expect tag.leader is none and tag.font_size == 11.0
+  expect (tag.center - middle(tag)).dot(labels[0].run[0] - end(labels[0])) > 0.0
+}
+
+test "few parcels with curves have a leader that crosses a label" {
+  lots = List.filled_by(100, seed => labels_of(parcels.bent(seed, 1.5), seed * 12_001))
+  expect lots.count(labels => has_struck_label(labels)) <= 1
 }
