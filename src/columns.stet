@@ -13,24 +13,34 @@ const margin = 34.0
 const column_gap = 30.0
 pub const cell_gap = 12.0
 
-pub type Columns { top: F64, pitch: F64, count: Int, rows: Int }
+// `head_rows` is 1 if each column has a row of headings, and otherwise 0.
+pub type Columns { top: F64, pitch: F64, count: Int, rows: Int, head_rows: Int }
 
 // Makes as many columns as the sheet's width holds.
-pub fn Columns.new(top: F64, rows: Int, row_width: F64) -> Columns {
+pub fn Columns.new(top: F64, rows: Int, row_width: F64, headed: Bool = false) -> Columns {
   pitch = row_width + column_gap
   count = ((sheet.width - 2.0 * margin + column_gap) / pitch).floor().to_int()
     else panic("a column has a width")
-  Columns { top, pitch, count, rows }
+  Columns { top, pitch, count, rows, head_rows: if headed { 1 } else { 0 } }
 }
 
 // This takes in the table's heading.
 pub fn Columns.height(self) -> F64 {
-  heading_height + F64(@rows.ceil_div(@count) + 1) * row_height
+  heading_height + F64(@head_rows + @rows.ceil_div(@count) + 1) * row_height
 }
 
 // Returns the left end of a row's baseline.
 pub fn Columns.start_of(self, row: Int) -> Spot {
   (across, down) = place_of(row, @rows, @count)
+  @start_at(across, @head_rows + down)
+}
+
+// Returns the same for the headings of each column that has a row.
+pub fn Columns.heads(self) -> List<Spot> {
+  List.filled_by(min(@count, @rows), across => @start_at(across, 0))
+}
+
+fn Columns.start_at(self, across: Int, down: Int) -> Spot {
   vec2(margin + F64(across) * @pitch, @top + heading_height + F64(down + 1) * row_height)
 }
 

@@ -104,9 +104,9 @@ pub fn ems(words: Str) -> F64 {
 
 pub data Cell { start: Spot, font_size: F64, words: Text }
 
-// Returns the cells of each row of the line table.
-pub fn table_rows(page: Str) -> List<List<Cell>> {
-  elements(page, "table-row").map(row => {
+// Returns the cells of each row of a table.
+pub fn table_rows(page: Str, class: Str = "table-row") -> List<List<Cell>> {
+  elements(page, class).map(row => {
     (y, font_size) = (float(between(row, " y='", "'")), float(between(row, "font-size='", "'")))
     row.split_text("<tspan").list()[1..].map(span => Cell {
       start: vec2(float(between(span, " x='", "'")), y),

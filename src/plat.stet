@@ -1,6 +1,7 @@
 // Draws the whole sheet.
 import markup
 import vectors { vec2 }
+import ./curve_table { CurveTable }
 import ./deed { Deed, Unit }
 import ./label { Label }
 import ./layout
@@ -72,7 +73,9 @@ fn compose(description: Deed, walked: Traverse, findings: [Finding]) -> Html {
 
   map_bottom = map_bottom_of(side_panel)
   listed = LineTable.new(labels, description.unit, map_bottom)
-  height = map_bottom + listed.height + border
+  curves_top = map_bottom + listed.height
+  curves = CurveTable.new(description.calls, walked.legs, description.unit, curves_top)
+  height = curves_top + curves.height() + border
   marks = [
     style,
     frame(sheet.width, height, map_bottom),
@@ -82,6 +85,7 @@ fn compose(description: Deed, walked: Traverse, findings: [Finding]) -> Html {
     written(labels, description.unit),
     side_panel.marks,
     listed.draw(description.unit),
+    curves.draw(),
   ]
   svg.document(description.heading(), sheet.width, height, marks)
 }
