@@ -381,3 +381,36 @@ test "a curve's arrowhead is at its middle, and points along it" {
   middle = drawing.middle_of(spots(page, "boundary"))
   expect (spots(page, "direction")[1] - middle - vec2(0.0, -5.0)).length() < 0.05
 }
+
+test "the enlarged gap shows the way that a curve leaves and arrives" (north: Bearing) {
+  // Both chords run north and south, while the circle runs west at the beginning.
+  halves =
+    "curve right, radius 50, chord N 0 0 0 E 100\ncurve right, radius 50, chord S 0 0 9 W 100"
+  page = drawn(deed.read("basis: {bearing.text(north)}\n{halves}"))
+  radians = (F64(north) / 3600.0).to_radians()
+  west = -vec2(radians.cos(), radians.sin())
+  (first, last) = (spots(page, "detail-first"), spots(page, "detail-last"))
+  expect spots(page, "detail-gap") == [last[last.size - 1], first[0]]
+  expect way(first[0], first[first.size - 1]).dot(west) > 0.9999
+  expect way(last[0], last[last.size - 1]).dot(west) > 0.9999
+}
+
+test "an enlarged curve bends as it does on the map, and ends at the rim or before" {
+  (radius, arc) = each((5, 30), (20, 120), (20, 1))
+  lot = "N 0 0 0 E 600\nN 90 0 0 E 600\nS 0 0 0 E 600\nN 90 0 0 W 590"
+  page = drawn(deed.read("{lot}\ncurve right, radius {radius}, arc {arc}"))
+  (last, gap) = (spots(page, "detail-last"), spots(page, "detail-gap"))
+  on_map = drawing.call_spots(page)[4]
+  (end, beginning) = (on_map[on_map.size - 1], spots(page, "boundary")[0])
+  times = (gap[1] - gap[0]).length() / (beginning - end).length()
+
+  // The curve begins running west, so its center is due north of that.
+  pixels = F64(radius) * (spots(page, "boundary")[1] - beginning).length() / 600.0
+  center = gap[0] + (on_map[0] - vec2(0.0, pixels) - end) * times
+  expect last.all(spot => ((spot - center).length() - pixels * times).abs() < 0.3)
+
+  rim = drawing.circle_center(elements(page, "detail-rim")[0])
+  expect last.all(spot => (spot - rim).length() < 68.02)
+  expect (last[0] - rim).length() > 67.98
+    or (last[0] - gap[0] - (on_map[0] - end) * times).length() < 0.3
+}
