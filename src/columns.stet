@@ -58,4 +58,8 @@ pub fn heading(top: F64, words: Str) -> Html {
   "<text class='table-heading' x='{margin}' y='{svg.number(top + 28.0)}' font-size='15' font-weight='bold'>{words}</text>\n"
 }
 
-pub fn cell(x: F64, words: Str) -> Html { "<tspan x='{svg.number(x)}'>{words}</tspan>" }
+pub fn cell(x: F64, words: Str) -> Html {
+  claim svg.has(result, svg.escaped(words))
+
+  "<tspan x='{svg.number(x)}'>{words}</tspan>"
+}

@@ -64,6 +64,7 @@ pub fn place_labels(description: Deed, view: View, beginning_tag: Block) -> List
   }
 
   claim every i, placed in result { placed.position.is_tied_to(view.middle(i)) }
+  claim every placed in result { placed.call is :line(_) or placed.is_tag() }
 
   var inked = inked_by_parcel(view)
   inked.add(beginning_tag)
@@ -93,7 +94,9 @@ type Line {
 fn lines_of(calls: [Call], view: View) -> List<Line> {
   require view.corners.size == calls.size + 1
   claim result.size == calls.size
-  claim every i, line in result { identical(line.middle, view.middle(i)) }
+  claim every i, line in result {
+    line.call == calls[i] and identical(line.middle, view.middle(i))
+  }
 
   // The sheet's y runs down, so an area above zero means a clockwise walk, whose outside is on its
   // left.
@@ -113,6 +116,10 @@ fn lines_of(calls: [Call], view: View) -> List<Line> {
 // A curve has too many figures for the map.
 fn Line.takes(self, style: Style) -> Bool { @call is :line(_) or style.form is :tag }
 
+spec fn Line.is_labeled_by(self, position: Position) -> Bool {
+  position.is_tied_to(@middle) and @takes(position.style)
+}
+
 fn inked_by_parcel(view: View) -> Occupancy {
   var inked = Occupancy.new()
   outline = view.outline()
@@ -128,7 +135,7 @@ fn inked_by_parcel(view: View) -> Occupancy {
 
 fn arrange(lines: [Line], unit: Unit, inked: Occupancy) -> List<Position> {
   claim result.size == lines.size
-  claim every i, position in result { position.is_tied_to(lines[i].middle) }
+  claim every i, position in result { lines[i].is_labeled_by(position) }
 
   with_tags(lines, unit, plan_full_labels(lines, unit, inked)).finish(lines, unit)
 }
@@ -196,7 +203,7 @@ type Plan { positions: List<Position?>, inked: Occupancy }
 
 spec fn are_tied(positions: [Position?], lines: [Line]) -> Bool {
   positions.size == lines.size and every i, found in positions {
-    if found is some(position) { position.is_tied_to(lines[i].middle) }
+    if found is some(position) { lines[i].is_labeled_by(position) }
   }
 }
 
@@ -295,7 +302,7 @@ fn Line.place_beside(
   choices: [(Style, Side)],
   edit inked: Occupancy,
 ) -> Position? {
-  claim if result is some(position) { position.is_tied_to(@middle) }
+  claim if result is some(position) { @is_labeled_by(position) }
 
   for (style, side) in choices {
     if not @takes(style) { continue }
@@ -316,8 +323,9 @@ fn Line.place_with_leader(
   edit inked: Occupancy,
   may_cross: MayCross = :nothing,
 ) -> Position? {
-  claim if result is some(position) { position.is_tied_to(@middle) }
+  claim if result is some(position) { @is_labeled_by(position) }
 
+  if not @takes(style) { return none }
   on_line = Block { ..@block(style, unit, 1.0), center: @middle }
 
   // A leader that needs no clear path can reach as far as one in the largest font.

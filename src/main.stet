@@ -22,7 +22,8 @@ Options is cli.Cli { deed as "DEED", svg as "SVG" }
 type Failure = bad_deed(Text) | would_overwrite | read_failed(Text) | write_failed(Text)
 
 fn run(options: Options) {
-  // A run that succeeds has saved the plat of the deed that it read, and printed its misclosure.
+  // A run that succeeds has saved the plat of the deed that it read, and printed its misclosure
+  // and every other finding.
   claim if succeeds {
     any deed.read(_) returned description {
       walked = traverse.walk(description)
@@ -31,6 +32,7 @@ fn run(options: Options) {
       any save(_, page) returned _ { page == plat.draw(description, walked, findings) }
         and (any Console.print(line) returned _ { line == stated }
           or any io.print_error(line) returned _ { line == stated })
+        and any print_findings(printed, _) returned _ { printed == findings }
     }
   }
 
@@ -100,6 +102,12 @@ fn is_stderr(path: Path) -> Bool {
 }
 
 fn print_findings(findings: [Finding], to_stderr: Bool) {
+  claim every finding in findings {
+    stated = "{finding.heading}: {printf.replace_control_chars(finding.text())}"
+    any Console.print(line) returned _ { line == stated }
+      or any io.print_error(line) returned _ { line == stated }
+  }
+
   for finding in findings {
     line = "{finding.heading}: {printf.replace_control_chars(finding.text())}"
     if to_stderr { io.print_error(line) } else { Console.print(line) }

@@ -66,6 +66,12 @@ fn compose(description: Deed, walked: Traverse, findings: [Finding]) -> Html {
   claim every each in placed { each.is_tag() or each.position.style.font_size >= 8.0 }
   claim tabled.lists(placed) and svg.has(result, tabled.draw(description.unit))
 
+  // Each curve has a tag, and its figures are in the curve table.
+  spec curved =
+    CurveTable.new(description.calls, walked.legs, description.unit, bottom + tabled.height)
+  claim every each in placed { each.call is :line(_) or each.is_tag() }
+  claim curved.lists(description.calls, description.unit) and svg.has(result, curved.draw())
+
   view = view_of(description, walked)
   tag = layout.place_beginning_tag(view)
   labels = layout.place_labels(description, view, tag)

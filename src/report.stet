@@ -2,7 +2,7 @@
 import ./bearing
 import ./crossing { Crossing }
 import ./curve { Curve }
-import ./deed { Basis, Deed, Unit }
+import ./deed { Basis, Call, Deed, Unit }
 import ./traverse { Misclosure, Traverse }
 
 // Each clause starts a new row on the plat, which keeps a bearing from being split across two.
@@ -21,7 +21,7 @@ pub fn findings(description: Deed, walked: Traverse) -> List<Finding> {
   claim states(result[2].text(), walked.misclosure, description.unit)
 
   // The rest are the curve checks.
-  claim result[4..] == curve_checks(description)
+  claim are_checks_of(result[4..], description.calls, description.unit)
 
   unit = description.unit
   perimeter = description.perimeter()
@@ -39,9 +39,38 @@ pub fn findings(description: Deed, walked: Traverse) -> List<Finding> {
   about_parcel + curve_checks(description)
 }
 
+// Whether there's one warning for each curve that disagrees, in order, and no other.
+spec fn are_checks_of(checks: [Finding], calls: [Call], unit: Unit) -> Bool {
+  checks.size == count_disagreeing(calls) and every i, call in calls {
+    at = count_disagreeing(calls[..i])
+    if call is :curve(given) and given.disagrees() {
+      at < checks.size and warns_of(checks[at], i + 1, given, unit)
+    }
+  }
+}
+
+spec fn count_disagreeing(calls: [Call]) -> Int {
+  calls.count(call => call is :curve(given) and given.disagrees())
+}
+
+spec fn warns_of(check: Finding, number: Int, given: Curve, unit: Unit) -> Bool {
+  opaque
+  check.heading == "Curve check"
+    and check.is_warning
+    and check.clauses.size == 1
+    and given.chord is some(chord)
+    and check.clauses[0].starts_with(
+      "call {number} has a chord of {unit.length_text(chord.distance)}"
+    )
+}
+
 fn curve_checks(description: Deed) -> List<Finding> {
+  claim are_checks_of(result, description.calls, description.unit)
+
   var checks = List<Finding>()
   for i, call in description.calls {
+    invariant are_checks_of(checks, description.calls[..i], description.unit)
+
     if call is :curve(given) and given.disagrees() {
       checks.push(curve_check(i + 1, given, description.unit))
     }
@@ -51,6 +80,8 @@ fn curve_checks(description: Deed) -> List<Finding> {
 }
 
 fn curve_check(number: Int, given: Curve, unit: Unit) -> Finding {
+  claim if given.chord is not none { warns_of(result, number, given, unit) }
+
   arc = given.arc else panic("only a given arc can disagree")
   stated = unit.length_text(given.chord_length())
   made = unit.length_text_like(curve.chord_of_arc(arc, given.radius), arc)

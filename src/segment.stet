@@ -100,11 +100,16 @@ pub fn Segment.bounds(self) -> space.Bounds<F64> {
 
 // Returns points to join with straight lines, which stray no more than `error` from the segment.
 pub fn Segment.points(self, error: F64) -> List<Point> {
+  [@from][..] + @between_ends(error) + [@to]
+}
+
+// Returns the same without the segment's ends.
+pub fn Segment.between_ends(self, error: F64) -> List<Point> {
+  claim if @bend is none { result.is_empty() }
+
   // A piece strays by at most an eighth of its length times its sweep.
-  sweep = (@bend?.sweep else 0.0).abs()
-  between = (@length() * sweep / (8.0 * error)).sqrt().to_int() else panic("an arc is finite")
-  var points: List<Point> = [@from]
-  for i in 1..=between { points.push(@at(F64(i) / F64(between + 1))) }
-  points.push(@to)
-  points
+  bend = @bend else return []
+  count =
+    (@length() * bend.sweep.abs() / (8.0 * error)).sqrt().to_int() else panic("an arc is finite")
+  List.filled_by(count, i => @at(F64(i + 1) / F64(count + 1)))
 }

@@ -86,7 +86,18 @@ pub fn View.middle(self, call: Int) -> Spot { @side(call).at(0.5) }
 
 // Returns every corner in order, with enough spots between them to draw each arc smooth.
 pub fn View.outline(self) -> List<Spot> {
-  var spots: List<Spot> = [@corners[0]]
-  for i in 0..@legs.size { spots.extend(@side(i).points(arc_error)[1..]) }
+  claim identical(
+    result[..],
+    range_list(0, @legs.size).flat_map(i => [@corners[i]] + @side(i).between_ends(arc_error))
+      + [@end()],
+  )
+
+  var spots = List<Spot>()
+  for i in 0..@legs.size {
+    spots.push(@corners[i])
+    spots.append(@side(i).between_ends(arc_error))
+  }
+
+  spots.push(@end())
   spots
 }
