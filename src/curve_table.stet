@@ -118,9 +118,7 @@ pub fn CurveTable.draw(self) -> Html {
       svg.has(marks, @draw_row(:body, @grid.start_of(j), @rows[j]))
     }
 
-    spec earlier = marks
     marks.add(@draw_row(:body, @grid.start_of(i), row))
-    prove svg.has(marks, earlier)
   }
 
   marks

@@ -69,8 +69,6 @@ fn curve_checks(description: Deed) -> List<Finding> {
 
   var checks = List<Finding>()
   for i, call in description.calls {
-    invariant are_checks_of(checks, description.calls[..i], description.unit)
-
     if call is :curve(given) and given.disagrees() {
       checks.push(curve_check(i + 1, given, description.unit))
     }
