@@ -27,3 +27,14 @@ sed -n "s/^<text class='table-row'.*>L\([0-9]*\)<.*>10.00 ft<.*/\1/p" ring.svg |
 sed '1s/10$/10.000001/' ring.deed | "$PROGRAM" - open.svg > report
 grep -q '^Misclosure: above zero' report
 grep -q "class='gap'" open.svg
+
+# The same polygon with its sides bowed in and out by turns has the same area.
+awk '{ print "curve", (NR % 2 ? "left," : "right,"), "radius 6, arc 11, chord", $0 }' ring.deed > wavy.deed
+"$PROGRAM" wavy.deed wavy.svg > report
+grep -qx 'Area: 928,191,601.93 sq ft (21,308.3472 acres)' report
+
+# Every curve has its tag, its row and, since its arc should be 11.82, its check.
+sed -n "s/^<text class='label'.*>C\([0-9]*\)<.*/\1/p" wavy.svg | cmp - numbers
+sed -n "s/^<text class='curve-row'.*>C\([0-9]*\)<.*>11.00 ft<.*/\1/p" wavy.svg | cmp - numbers
+sed -n 's/^Curve check: call \([0-9]*\) has .* give 9.52 ft$/\1/p' report | cmp - numbers
+sed -n "s/^<text class='warning'.*>call \([0-9]*\) has .*/\1/p" wavy.svg | cmp - numbers
