@@ -30,34 +30,68 @@ An existing ordinary file is replaced only if it's empty or begins with `<svg`. 
     S 20 0 0 W     10
     N 70 0 0 W     5.25
 
-- A call is a quadrant bearing and a distance. The bearing has whole degrees, minutes and seconds, in any of the three spellings above. The distance is above 0, with up to 6 decimal places and no commas.
+- A straight call is a quadrant bearing and a distance. The bearing has whole degrees, minutes and seconds, in any of the three spellings above. The distance is above 0, with up to 6 decimal places and no commas.
 - Lines end with LF or CR LF. Any other line break inside a line is refused, since it could hide a call.
 - `title`, `unit` and `basis` are optional. The unit is `feet` (the default), `meters`, `chains`, `rods` or `links`.
 - `basis` is the true bearing of the direction that the deed calls north, and then its name if you like. True north is up on the sheet, so the parcel and the arrow turn together, while the labels keep the deed's own bearings.
+
+## Curves
+
+This is examples/elm-court.deed, a lot on a cul-de-sac with one rounded corner:
+
+    title: Lot 7, Elm Court
+
+    N 36°52'12" W  90
+    curve right, radius 10, arc 22.14
+    N 90°00'00" E 172
+    S 36°52'12" W 110
+    curve left, radius 50, arc 64.35, chord N 90°00'00" W 60
+
+Its perimeter and its area follow the arcs:
+
+    Basis of bearings: none stated
+    Perimeter: 458.49 ft in 5 calls
+    Misclosure: 0.0033 ft (1 in 139,403); S 89°23'07" E back to the beginning
+    Area: 10,589.67 sq ft (0.2431 acres); assumes a straight line across the gap
+
+On the plat, each curve has a tag, and a row in the curve table. A figure in parentheses was worked out, and isn't the deed's.
+
+    Tag  Turn   Radius    Arc       Chord bearing    Chord length
+    C2   right  10.00 ft  22.14 ft  (N 26°33'23" E)  (17.89 ft)
+    C5   left   50.00 ft  64.35 ft  N 90°00'00" W    60.00 ft
+
+- A curve is one call. It gives the way that it turns when walked, its radius, and then an arc, a chord or both, in that order.
+- With a chord, it runs to the chord's end by the shorter arc, unless the given arc is over half the circle. The chord can't be longer than the diameter.
+- With no chord, it leaves in the direction in which the previous call ended, so it can't be the first call. Closure can't then be judged exactly, so the misclosure is never "none". At best it's "less than 1 in 1,000,000,000".
+- An arc has to be less than a full circle.
+- If a given chord is more than 0.02 units from the one that the radius and the given arc make, a "Curve check" line after the area says so, and the plat repeats it in red. The chord still governs, and the exit code is 0.
 
 ## What's proved, and what's tested
 
 Proved, for every run that doesn't panic:
 - **Bearings.** Each bearing from 0 to 1,295,999 seconds is written with its own quadrant and angle, and reads back from that text as the same number.
-- **Closure.** A misclosure counts as zero only if the calls, taken six times over, are a sum or difference of figures that close exactly: lines and their returns, equilateral triangles and regular pentagons. Any calls made of those count as closed. That no others close is a known theorem, which isn't proved here.
-- **A gap is printed and drawn.** For any other calls, a run that succeeds prints a Misclosure line with the measured length and bearing, or with "above zero". The plat that it saves has a line between the boundary's two ends and a ring at the last one, and the area's finding says that it assumes a line across the gap. That those ends are where the calls lead, and so are apart, is only tested. So are the measuring, the digits, the red ink and the copy of the report on the plat.
-- **Labels.** The plat has a run of labels, one for each call and in order, each with that call's bearing and distance at 8 pixels or more, or else with its tag. Its written angle is above -90 and at most 90 degrees, and is within 0.0001 degrees of the call's bearing or its reverse, once that's turned to the deed's basis. That the lines are drawn on those bearings, and that no other label is written, are only tested.
-- **The line table.** It has one row for each tagged call and no other, in the deed's order, with that call's tag, bearing and distance. With no tags there's no table. Which calls get tags, a tag's spelling and size, that it has no other words, and where the rows stand are only tested.
-- **Where a label stands.** Its center is on the map. Either it has a leader that starts at the middle of its own line, or its center is within 20 pixels of that middle, both across and down. The leader's other end, the label's full width, and its distance from other lines and labels are only tested.
+- **Closure.** A misclosure counts as zero only if every curve has a chord, and the lines and chords, taken six times over, are a sum or difference of figures that close exactly: lines and their returns, equilateral triangles and regular pentagons. Any calls made of those count as closed. That no others close is a known theorem, which isn't proved here.
+- **A gap is printed and drawn.** For any other calls, a run that succeeds prints a Misclosure line with the measured length and bearing, or with "above zero", or with "less than" if a curve has no chord. The plat that it saves has a line between the boundary's two ends and a ring at the last one, and the area's finding says that it assumes a line across the gap. That those ends are where the calls lead, and so are apart, is only tested. So are the measuring, the digits, the red ink and the copy of the report on the plat.
+- **Labels.** The plat has a run of labels, one for each call and in order, each with that call's bearing and distance at 8 pixels or more, or else with its tag. A curve's is always a tag. Its written angle is above -90 and at most 90 degrees, and is within 0.0001 degrees of the call's bearing or its reverse, once that's turned to the deed's basis. A curve's bearing is its chord's. Working out a chord that the deed doesn't give, that the lines are drawn on those bearings, and that no other label is written, are only tested.
+- **The line table.** It has one row for each tagged straight call and no other, in the deed's order, with that call's tag, bearing and distance. With no such calls there's no table. Which calls get tags, a tag's spelling and size, that it has no other words, and where the rows stand are only tested.
+- **The curve table.** It has one row for each curve and no other, in the deed's order, with the curve's tag and turn. Each figure that the deed gives is written there as a line's would be, and every other is in parentheses. The values of those, the headings, and where the rows and cells stand are only tested.
+- **Curve checks.** A run that succeeds prints a "Curve check" line for each curve that's found to disagree, with its number and its given chord, and the report has no others. Finding that a curve disagrees, the worked-out chord and the copy on the plat are only tested.
+- **Where a label stands.** Its center is on the map. Either it has a leader that starts at the middle of its own line or arc, or its center is within 20 pixels of that middle, both across and down. Finding an arc's middle, the leader's other end, the label's full width, and its distance from other lines and labels are only tested.
 - **Saving.** A file is replaced only after a check that it's empty or begins with `<svg`, and the check is right so long as nothing else changes the file meanwhile. Telling an ordinary file from a stream, a device or a new name is only tested.
 
 The proofs start from the description as it was read. They end at the SVG's markup, so replacing any control characters in it and writing the file are only tested. So is the way that coordinates and distances are written out.
 
-Checked on every run, and assumed by the proof of where a label stands: that the parcel's corners are inside the map's margin, and that a direction's step is at most a pixel each way.
+Checked on every run, and assumed by the proof of where a label stands: that the parcel's corners and the middles of its sides are inside the map's margin, and that a direction's step is at most a pixel each way.
 
 Only tested:
 - The north arrow is read back from the SVG, and compared with the basis on generated bearings.
-- The corners, the area, and the misclosure's length and bearing are compared with an independent survey to 256 bits (src/model.tests), on irregular, concave parcels and on arbitrary calls.
-- The boundary is read back from the SVG, and measured by its scale bar and north arrow against that survey.
-- Labels are read back too. On irregular parcels, narrow notches and creeks of up to 120 short calls, none is under 8 pixels, none overlaps another label, a line, a corner's dot or the gap's ring by more than a pixel, each leader ends at its own label, and a label with no leader is nearest its own line.
-- On crowded parcels, a call with room beside its line keeps its full label. The table's rows are read back, and measured to be 11 pixels or more, clear of each other, below the map and the panel, and on the sheet.
+- The corners, the area, and the misclosure's length and bearing are compared with an independent survey to 256 bits (src/model.tests), on irregular, concave parcels and on arbitrary calls, with and without curves. So are the curve table's worked-out figures.
+- The boundary is read back from the SVG, and measured by its scale bar and north arrow against that survey. Each arc is measured to keep within a tenth of a pixel of its circle, and to be shaded and on the map.
+- Labels are read back too. On irregular parcels with and without curves, narrow notches and creeks of up to 120 short calls, none is under 8 pixels, none overlaps another label, a line, an arc, a corner's dot or the gap's ring by more than a pixel, each leader ends at its own label, and a label with no leader is nearest its own line.
+- On crowded parcels, a call with room beside its line keeps its full label. Both tables' rows are read back, and measured to be 11 pixels or more, clear of each other, below the map and the panel, and on the sheet.
+- The curve check is compared with plain trigonometry, and read back from the plat.
 - Files of generated bytes are replaced or kept by the rule above.
-- The warning for crossed lines is compared with a search of every pair. On boundaries that wander on a grid, an area with no warning is compared with a count of the squares inside.
+- The warning for crossed lines is compared with a search of every pair, in which an arc is many short lines. On boundaries that wander on a grid, straight or bowed, an area with no warning is compared with a count of the squares inside.
 - Generated descriptions are written out and read back, with every kind of line end.
 - Generated titles and bases are written in full, and measured to end on the sheet.
 - Mistakes in a description, the enlarged gap and the exit codes have examples.

@@ -334,3 +334,14 @@ test "a curve that turns the wrong way crosses a call" with scenarios {
     """
   expect_reported(source, stdout)
 }
+
+test "the README's curved example gives its report" with scenarios {
+  stdout = """
+    Basis of bearings: none stated
+    Perimeter: 458.49 ft in 5 calls
+    Misclosure: 0.0033 ft (1 in 139,403); S 89°23'07" E back to the beginning
+    Area: 10,589.67 sq ft (0.2431 acres); assumes a straight line across the gap
+
+    """
+  expect_reported(parcels.elm_court, stdout)
+}

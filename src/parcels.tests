@@ -10,6 +10,8 @@ import ./deed { Call, Course, Distance, Length }
 pub const farm: Str = embed "../examples/farm.deed"
 pub const branch: Str = embed "../examples/branch.deed"
 
+pub const elm_court: Str = embed "../examples/elm-court.deed"
+
 pub type Side = Distance where it <= 1_000_000
 
 // Calls that go anywhere at all. They may cross, retrace, or differ in size a trillion times.
