@@ -28,8 +28,8 @@
 - A plat with curves has a "Curve table", by the same rules and below any line table. Each of its columns has headings for the tag, turn, radius, arc, chord bearing and chord length.
 - A worked-out length has as many places as the arc or chord that it comes from is shown with, and is good to about 15 digits of the arc. A worked-out bearing is rounded to the second. The perimeter counts each arc as the table shows it, but the walk and the area use nothing that's rounded.
 - A curve with both an arc and a chord is walked by its chord, so a curve with no chord that follows it leaves in the direction in which the drawn arc ends.
-- If two lines or arcs cross, the area is marked unreliable, and the first such pair is named. It's also marked unreliable if the boundary goes around some land twice, or around two parts in opposite directions, by way of a corner or a retraced line. A touch or a retraced line that leaves the area right doesn't count, and nor does a last call that overshoots the first by a loop of under a thousandth of the area. Such a loop may also lie between the line across the gap and a first or last curve.
-- A curve that crosses the call next to it only touches it, if the sliver between them is under a millionth of the area and under 0.001 square units.
+- If two lines or arcs cross, the area is marked unreliable, and the first such pair is named. It's also marked unreliable if the boundary goes around some land twice, or around two parts in opposite directions, by way of a corner or a retraced line. A touch or a retraced line that leaves the area right doesn't count, and nor does a last call that overshoots the first by a loop of under a thousandth of the area. Such a loop may also lie between the line across the gap and a first or last curve, if the gap is so short that the loop would be as small along its whole length.
+- A curve that crosses the call or the gap next to it only touches it, if the sliver between them is under a millionth of the area and under 0.001 square units.
 - A misclosure is zero only if the calls close exactly, so a deed that's as good as whole seconds allow still shows a tiny one. It's printed with at least two significant digits. One under a billionth of the perimeter is reported as above zero and ringed, with no length, bearing or enlargement. If any curve has no chord, closure can't be judged exactly, so such a gap, even of zero, is treated the same but isn't said to be above zero.
 - An area always has two decimal places. It's good to about 2 parts in 10^15 of the perimeter squared.
 - The misclosure's bearing is on the deed's basis, like the calls'.

@@ -65,7 +65,8 @@ pub fn first(walked: Traverse) -> Crossing? {
 fn Figure.is_small_loop(self, earlier: Int, later: Int, cut: Cut) -> Bool {
   if later != earlier + 1 { return false }
   around = [@ring[earlier].part(cut.first, 1.0), @ring[later].part(0.0, cut.second)]
-  segment.signed_area(around).abs() < if later == @ring.size - 1 { @overshoot } else { @sliver }
+  limit = if later == @ring.size - 1 { @loop_with_gap(earlier) } else { @sliver }
+  segment.signed_area(around).abs() < limit
 }
 
 // Whether the last call or the gap cuts the first call only in a small loop around the beginning.
@@ -74,7 +75,16 @@ fn Figure.is_overshoot(self, earlier: Int, later: Int, cut: Cut) -> Bool {
   var around: List<Segment> = [@ring[later].part(cut.second, 1.0)]
   around.extend(@ring[later + 1..])
   around.push(@ring[0].part(0.0, cut.first))
-  segment.signed_area(around).abs() < @overshoot
+  limit = if later == @ring.size - 1 { @loop_with_gap(0) } else { @overshoot }
+  segment.signed_area(around).abs() < limit
+}
+
+// Returns the area of the largest loop that's let pass between the gap and the first or last call.
+// It's only an overshoot if the curve would make a small loop along the gap's whole length.
+fn Figure.loop_with_gap(self, call: Int) -> F64 {
+  curvature = (@ring[call].bend?.curvature() else 0.0).abs()
+  whole_loop = @ring[@ring.size - 1].length().powi(3) * curvature / 12.0
+  if whole_loop < @overshoot { @overshoot } else { @sliver }
 }
 
 // Whether a boundary in which `first` found no crossing goes around some land twice, or backward.
@@ -97,11 +107,15 @@ fn Figure.without_overshoot(self) -> List<Segment> {
   // A curve makes the same loop whether it cuts the gap or runs right through the gap's far end.
   across = @ring[gap].part(-0.001, 1.001)
   for cut in cuts.between(@ring[0], across, @tolerance) {
-    if @ring[0].part(0.0, cut.first).bulge().abs() < @overshoot { start = max(start, cut.first) }
+    if @ring[0].part(0.0, cut.first).bulge().abs() < @loop_with_gap(0) {
+      start = max(start, cut.first)
+    }
   }
 
   for cut in cuts.between(@ring[last], across, @tolerance) {
-    if @ring[last].part(cut.first, 1.0).bulge().abs() < @overshoot { end = min(end, cut.first) }
+    if @ring[last].part(cut.first, 1.0).bulge().abs() < @loop_with_gap(last) {
+      end = min(end, cut.first)
+    }
   }
 
   var ring = copy @ring

@@ -123,8 +123,14 @@ fn first_by_pieces(walked: Traverse) -> Crossing? {
         by_beginning = sides[j][there..] + sides[j + 1..].join([]) + these[..here] + [point]
         by_end = these[here..] + sides[j][..there] + [point]
         limit = walked.area / 1000.0
-        if i == 0 and j >= gap - 1 and parcels.area_inside(by_beginning) < limit { continue }
-        if i == gap - 1 and parcels.area_inside(by_end) < limit { continue }
+        if i == 0 and j == gap - 1 and parcels.area_inside(by_beginning) < limit { continue }
+        if j == gap and (i == 0 or i == gap - 1) {
+          around = parcels.area_inside(if i == 0 { by_beginning } else { by_end })
+          radius = walked.legs[i].bend?.radius else panic("a line can't cut its neighbor")
+          is_short = walked.corners[gap].length().powi(3) < 12.0 * radius * limit
+          if around < if is_short { limit } else { min(limit / 1000.0, 0.001) } { continue }
+        }
+
         return Crossing { earlier: i + 1, later: if j < gap { j + 1 } else { none } }
       }
     }
@@ -136,4 +142,11 @@ fn first_by_pieces(walked: Traverse) -> Crossing? {
 test "winding calls cross where their short pieces first do" {
   walked = traverse.walk(Deed { calls: parcels.winding(each(0..300)) })
   expect first(walked) == first_by_pieces(walked)
+}
+
+test "a long gap that clips a curve isn't an overshoot, however small the loop" {
+  // The gap runs back 132 feet, nearly along the curve's end, and cuts off under a thousandth.
+  lot = "N 90 0 0 W 100\nN 0 0 0 E 300\nN 90 0 0 E 200\nS 0 0 0 E 285"
+  expect first_in("{lot}\ncurve left, radius 30, chord S 65 0 0 E 35.5")
+    == Crossing { earlier: 5, later: none }
 }
