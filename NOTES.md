@@ -1,8 +1,9 @@
 # Notes
 
 ## Open questions
-- **Should a worked-out length keep a last zero?** A chord of 71.125 m gives an arc to three places, which is written (72.210 m). The deed's own lengths and the perimeter still drop zeros after the second place.
-- **Is a hairline crossing at a sharp point a touch?** Where a curve doubles back along the call next to it, as in a clipped street corner, the deed's rounding often makes the two cross by a sliver. That's taken for a touch, by the rule below.
+- **May a row show a tiny gap as 0.00?** `--row` is to round the misclosure to two places, but rule 4 says that a gap is always printed. So a gap that would round to 0.00 keeps the report's digits, such as 0.0033. One that's too small to measure has no digits, so its field has the report's words, such as "above zero, but less than 1 in 1,000,000,000". Only calls that close exactly give 0.00.
+- **May a row leave out the report's warnings?** Its seventh field is to be one of two phrases, but rules 6 and 10 say that an unreliable area is marked, and that a curve that disagrees is reported in print. So those warnings follow the phrase in that field, each after a semicolon. A deed with no warning has just the phrase.
+- **Should a row guard a title against the spreadsheet?** A title is written as it is, but for its control characters. A spreadsheet may take one that begins with `=`, `+`, `-` or `@` for a formula, and one that begins with `"` for quoted text.
 
 ## Rules that must always hold
 1. A bearing that's written as quadrant text reads back as the same number of seconds.
@@ -16,6 +17,8 @@
 9. A bearing and distance is never written on the map smaller than 8 pixels.
 10. A curve whose radius, arc and chord disagree is always reported, in print and on the plat.
 11. Every figure that the deed gives for a curve appears unchanged in its row, and every other is in parentheses.
+12. The plat that's saved is the same, byte for byte, with `--row` or without it.
+13. The row that `--row` prints is one line of seven fields, whatever the title. A run that saves no plat prints no row.
 
 ## Other rules
 - Due east and west are written as N 90°00'00" E and W, and due north and south as N and S 00°00'00" E, however the deed spelled them.
@@ -26,7 +29,7 @@
 - A tag with no room at 8 pixels first lets its leader cross lines and other leaders, and then labels too. It shrinks, as far as 3 pixels, only if it finds no free spot within a leader's reach of about 200 pixels. One that finds no room at all stays beside its line, overlaps others, and is never dropped.
 - A plat with `L` tags has a "Line table" below the map and the panel, with a row for each, in the deed's order and at 11 pixels or more. It has as many columns as the sheet's width holds, read down and then across, and the sheet grows taller to hold it. The table covers nothing, and its rows don't run into each other.
 - A plat with curves has a "Curve table", by the same rules and below any line table. Each of its columns has headings for the tag, turn, radius, arc, chord bearing and chord length.
-- A worked-out length has as many places as the arc or chord that it comes from is shown with, and is good to about 15 digits of the arc. A worked-out bearing is rounded to the second. The perimeter counts each arc as the table shows it, but the walk and the area use nothing that's rounded.
+- A worked-out length has as many places as the arc or chord that it comes from is shown with, even if the last is a zero, and is good to about 15 digits of the arc. A worked-out bearing is rounded to the second. The perimeter counts each arc as the table shows it, but the walk and the area use nothing that's rounded.
 - A curve with both an arc and a chord is walked by its chord, so a curve with no chord that follows it leaves in the direction in which the drawn arc ends.
 - If two lines or arcs cross, the area is marked unreliable, and the first such pair is named. It's also marked unreliable if the boundary goes around some land twice, or around two parts in opposite directions, by way of a corner or a retraced line. A touch or a retraced line that leaves the area right doesn't count, and nor does a last call that overshoots the first by a loop of under a thousandth of the area. Such a loop may also lie between the line across the gap and a first or last curve, if the gap is so short that the loop would be as small along its whole length.
 - A curve that crosses the call or the gap next to it only touches it, if the sliver between them is under a millionth of the area and under 0.001 square units.
@@ -37,3 +40,4 @@
 - A distance may have a plus sign or an exponent, so 1e3 is 1,000.
 - A description needs at least one call, and its distances may add up to at most 9 trillion, which is about what their number type holds. A curve counts as the longer of its arc and its chord.
 - A plat sent to `/dev/stdout`, `/dev/stderr` or a link to either goes to that stream, even if the shell has pointed it at a file with something in it. If that file is given by its own name, rule 8 applies.
+- In a row's title, a mark that changes the direction of text counts as a control character, and so becomes a space.
