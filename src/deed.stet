@@ -192,6 +192,11 @@ pub fn Unit.length_text(self, length: Length) -> Text { @length_text_like(length
 
 // Shows a length that was worked out from `source`, with as many places as that has.
 pub fn Unit.length_text_like(self, length: Length, source: Length) -> Text {
+  "{digits_like(length, source).with_commas()} {@symbol}"
+}
+
+// The same digits, with no commas and no unit.
+pub fn digits_like(length: Length, source: Length) -> Text {
   digits = length.text()
-  "{digits[..digits.size - 6 + places(source)].with_commas()} {@symbol}"
+  digits[..digits.size - 6 + places(source)]
 }

@@ -119,15 +119,22 @@ fn misclosure_clauses(misclosure: Misclosure, perimeter: F64, unit: Unit) -> Lis
   }
 }
 
+fn gap_text(length: F64, unit: Unit) -> Text { "{gap_digits(length).with_commas()} {unit.symbol}" }
+
 // Shows at least two significant digits, so that a small gap is never rounded to 0.00.
-fn gap_text(length: F64, unit: Unit) -> Text {
+pub fn gap_digits(length: F64) -> Text {
   leading_place = length.log10().floor().to_int() else panic("a measured gap is above zero")
-  "{length.to_fixed(max(2, 1 - leading_place)).with_commas()} {unit.symbol}"
+  length.to_fixed(max(2, 1 - leading_place))
+}
+
+// Shows an area in acres or hectares.
+pub fn land_digits(area: F64, unit: Unit) -> Text {
+  (area / unit.squares_per_land_unit).to_fixed(4)
 }
 
 fn area_finding(walked: Traverse, unit: Unit) -> Finding {
   squares = walked.area.to_fixed(2).with_commas()
-  land = (walked.area / unit.squares_per_land_unit).to_fixed(4).with_commas()
+  land = land_digits(walked.area, unit).with_commas()
   var clauses: List<Text> = ["{squares} sq {unit.symbol} ({land} {unit.land_unit})"]
   if walked.misclosure is not :zero { clauses.push("assumes a straight line across the gap") }
 
