@@ -1,4 +1,4 @@
-// plat DEED SVG
+// plat [--row] DEED SVG
 //
 // Reads a parsed description, saves its plat, and prints its misclosure and its area.
 import cli
@@ -8,12 +8,15 @@ import system
 import ./deed
 import ./plat
 import ./report { Finding }
+import ./row
 import ./traverse
 
 // Draws a deed's plat, and reports its misclosure and area.
+// To add a deed to a spreadsheet: plat --row 1952.deed 1952.svg >> chain.tsv
 data Options {
   deed: cli.FileOrDash,  // the parsed description, or - for standard input
   svg: cli.File,         // where to save the plat
+  row: Bool,             // print one row of tab-separated fields in place of the report
 }
 
 Options is cli.Cli { deed as "DEED", svg as "SVG" }
@@ -22,17 +25,22 @@ Options is cli.Cli { deed as "DEED", svg as "SVG" }
 type Failure = bad_deed(Text) | would_overwrite | read_failed(Text) | write_failed(Text)
 
 fn run(options: Options) {
-  // A run that succeeds has saved the plat of the deed that it read, and printed its misclosure
-  // and every other finding.
+  // A run that succeeds has saved the plat of the deed that it read, which no option changes. It
+  // has printed its row, or else its misclosure and every other finding.
   claim if succeeds {
     any deed.read(_) returned description {
       walked = traverse.walk(description)
       findings = report.findings(description, walked)
-      stated = "Misclosure: {printf.replace_control_chars(findings[2].text())}"
+      stated = if options.row {
+        row.line(description, walked, findings)
+      } else {
+        "Misclosure: {printf.replace_control_chars(findings[2].text())}"
+      }
+
       any save(_, page) returned _ { page == plat.draw(description, walked, findings) }
         and (any Console.print(line) returned _ { line == stated }
           or any io.print_error(line) returned _ { line == stated })
-        and any print_findings(printed, _) returned _ { printed == findings }
+        and (options.row or any print_findings(printed, _) returned _ { printed == findings })
     }
   }
 
@@ -53,7 +61,11 @@ fn run(options: Options) {
   // This has to be asked first, since saving replaces the file.
   takes_stdout = is_stdout(options.svg.path())
   save(options.svg.path(), plat.draw(description, walked, findings))
-  print_findings(findings, takes_stdout)
+  if options.row {
+    print_line(row.line(description, walked, findings), takes_stdout)
+  } else {
+    print_findings(findings, takes_stdout)
+  }
 }
 
 fn save(target: Path, page: Str) {
@@ -109,9 +121,12 @@ fn print_findings(findings: [Finding], to_stderr: Bool) {
   }
 
   for finding in findings {
-    line = "{finding.heading}: {printf.replace_control_chars(finding.text())}"
-    if to_stderr { io.print_error(line) } else { Console.print(line) }
+    print_line("{finding.heading}: {printf.replace_control_chars(finding.text())}", to_stderr)
   }
+}
+
+fn print_line(line: Str, to_stderr: Bool) {
+  if to_stderr { io.print_error(line) } else { Console.print(line) }
 }
 
 // Prints the message on standard error, with any control characters escaped, and returns the code.

@@ -32,6 +32,7 @@ expect_text err 'no such file or folder'
 
 expect_exit 0 "$PROGRAM" --help
 expect_text out usage
+expect_text out 'plat --row 1952.deed 1952.svg >> chain.tsv'
 
 # A plat that goes to standard output has that to itself, by any name, in a file or in a pipe.
 ln -s /dev/stdout stdout.svg
@@ -67,3 +68,14 @@ expect_text log notes
 
 expect_exit 0 "$PROGRAM" open.deed /dev/null
 expect_text out 'Misclosure: 50.00 ft'
+
+# A row goes wherever the report would have, and the plat is the same.
+printf '\t2\tfeet\t70.00\t50.00\t0.0138\tassumes a straight line across the gap\n' > row
+"$PROGRAM" --row open.deed row.svg >> chain.tsv
+"$PROGRAM" open.deed row.svg --row >> chain.tsv
+cat row row | cmp - chain.tsv
+cmp row.svg open.svg
+
+expect_exit 0 "$PROGRAM" --row open.deed /dev/stdout
+cmp out open.svg
+cmp err row
