@@ -48,6 +48,11 @@ fn run(options: Options) {
   claim before io.print_error(_) { is_stdout returned true }
   claim before Console.print(_) { is_stdout returned false }
 
+  // A row is all that's printed, and only once the plat is saved.
+  claim before Console.print(_) { save returned _ }
+  claim before io.print_error(_) { save returned _ }
+  claim if options.row { Console.print.calls.size + io.print_error.calls.size <= 1 }
+
   input = io.reader_or_stdin(options.deed.path()).read_all() catch e {
     fail Failure.read_failed("{e}")
   }

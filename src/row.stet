@@ -4,11 +4,24 @@ import ./report { Finding }
 import ./traverse { Misclosure, Traverse }
 
 pub fn line(description: Deed, walked: Traverse, findings: [Finding]) -> Text {
+  // Whatever the title, this is one line of seven fields.
+  claim every byte in result.bytes { byte >= ' ' or byte == '\t' }
+  claim result.bytes.parts('\t').size == 7
+  claim every i, field in fields(description, walked, findings) {
+    result.bytes.parts('\t')[i] == with_spaces_for_controls(field).bytes
+  }
+
   fields(description, walked, findings).map(field => with_spaces_for_controls(field)).join("\t")
 }
 
 fn fields(description: Deed, walked: Traverse, findings: [Finding]) -> [Text; 7] {
+  // The last field has what the area assumes, any doubt about it and each curve check.
+  claim every clause in findings[3].clauses[1..] { result[6].contains(clause) }
+  claim every check in findings[4..] { result[6].contains("{check.heading}: {check.text()}") }
+
   perimeter = description.perimeter()
+  said = remarks(walked.misclosure, findings)
+  proof join_has_each(said, "; ")
   [
     description.title else "",
     "{description.calls.size}",
@@ -16,8 +29,14 @@ fn fields(description: Deed, walked: Traverse, findings: [Finding]) -> [Text; 7]
     deed.digits_like(perimeter, perimeter),
     misclosure_field(walked.misclosure, findings[2]),
     report.land_digits(walked.area, description.unit),
-    remarks(walked.misclosure, findings).join("; "),
+    said.join("; "),
   ]
+}
+
+proof fn join_has_each(parts: [Text], separator: Str) {
+  claim every part in parts { parts.join(separator).contains(part) }
+
+  if parts.size > 1 { join_has_each(parts[..parts.size - 1], separator) }
 }
 
 // A gap is always printed, so one that two places would hide is shown as the report shows it.
@@ -34,6 +53,9 @@ fn misclosure_field(misclosure: Misclosure, reported: Finding) -> Text {
 
 // Says whether the calls close, and then gives each of the report's warnings.
 fn remarks(misclosure: Misclosure, findings: [Finding]) -> List<Text> {
+  claim every clause in findings[3].clauses[1..] { result.has(clause) }
+  claim every check in findings[4..] { result.has("{check.heading}: {check.text()}") }
+
   var said: List<Text> = if misclosure is :zero { ["closes exactly"] } else { [] }
 
   // After its figures, the area says whether it assumes a line, and whether it's unreliable.
@@ -43,10 +65,21 @@ fn remarks(misclosure: Misclosure, findings: [Finding]) -> List<Text> {
 }
 
 fn with_spaces_for_controls(words: Str) -> Text {
+  claim every byte in result.bytes { byte >= ' ' }
+  claim result.chars.remaining()
+    == words.chars.remaining().map(char => if char.is_unsafe_to_print() { ' ' } else { char })
+
   var plain = ""
   for char in words.chars {
-    plain.push_char(if char.is_unsafe_to_print() { ' ' } else { char })
+    invariant plain.chars.remaining() + _rest.chars.remaining().map(space_if_control)
+      == words.chars.remaining().map(space_if_control)
+
+    plain.push_char(space_if_control(char))
   }
 
   plain
+}
+
+fn space_if_control(char: Char) -> Char {
+  if char.is_unsafe_to_print() { ' ' } else { char }
 }
