@@ -38,3 +38,10 @@ sed -n "s/^<text class='label'.*>C\([0-9]*\)<.*/\1/p" wavy.svg | cmp - numbers
 sed -n "s/^<text class='curve-row'.*>C\([0-9]*\)<.*>11.00 ft<.*/\1/p" wavy.svg | cmp - numbers
 sed -n 's/^Curve check: call \([0-9]*\) has .* give 9.52 ft$/\1/p' report | cmp - numbers
 sed -n "s/^<text class='warning'.*>call \([0-9]*\) has .*/\1/p" wavy.svg | cmp - numbers
+
+# Its row is still one line of seven fields, with every check, and the plat is the same.
+"$PROGRAM" --row wavy.deed row.svg > row
+cmp row.svg wavy.svg
+awk -F '\t' 'END { exit !(NR == 1 && NF == 7) }' row
+test "$(cut -f 1-6 row)" = "$(printf '\t10800\tfeet\t118800.00\t0.00\t21308.3472')"
+tr ';' '\n' < row | sed -n 's/^ Curve check: call \([0-9]*\) has .*/\1/p' | cmp - numbers
