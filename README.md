@@ -66,16 +66,39 @@ On the plat, each curve has a tag, and a row in the curve table. A figure in par
 - An arc has to be less than a full circle.
 - If a given chord is more than 0.02 units from the one that the radius and the given arc make, a "Curve check" line after the area says so, and the plat repeats it in red. The chord still governs, and the exit code is 0.
 
+## A row for a spreadsheet
+
+With `--row`, the plat is saved as usual, and one line is printed in place of the report, wherever that would have gone. A run that saves no plat prints no row.
+
+    tmp/main --row examples/mill-tract.deed tmp/mill-tract.svg >> tmp/chain.tsv
+
+That adds this line, which has a tab between its seven fields:
+
+    The Harmon Mill Tract, Deed Book 41, page 207	9	feet	2147.20	0.37	7.4110	assumes a straight line across the gap
+
+1. The title, or nothing. A tab or any other control character in it becomes a space.
+2. The number of calls.
+3. The unit, such as `feet`.
+4. The perimeter, with the report's digits.
+5. The misclosure's length, to two decimal places.
+6. The area in acres, or in hectares for meters, to four places.
+7. `closes exactly`, or else `assumes a straight line across the gap`.
+
+The numbers have no commas and no units. A row never hides a gap or a warning:
+- Only calls that close exactly give `0.00`. A gap that would round to that has the report's digits, such as `0.0033`. One that's too small to measure has the report's words in place of a number, such as `less than 1 in 1,000,000,000`.
+- If the area is unreliable or a curve disagrees, the last field goes on to say so, as in `closes exactly; unreliable, since call 4 crosses call 2`.
+
 ## What's proved, and what's tested
 
 Proved, for every run that doesn't panic:
 - **Bearings.** Each bearing from 0 to 1,295,999 seconds is written with its own quadrant and angle, and reads back from that text as the same number.
 - **Closure.** A misclosure counts as zero only if every curve has a chord, and the lines and chords, taken six times over, are a sum or difference of figures that close exactly: lines and their returns, equilateral triangles and regular pentagons. Any calls made of those count as closed. That no others close is a known theorem, which isn't proved here.
-- **A gap is printed and drawn.** For any other calls, a run that succeeds prints a Misclosure line with the measured length and bearing, or with "above zero", or with "less than" if a curve has no chord. The plat that it saves has a line between the boundary's two ends and a ring at the last one, and the area's finding says that it assumes a line across the gap. That those ends are where the calls lead, and so are apart, is only tested. So are the measuring, the digits, the red ink and the copy of the report on the plat.
+- **A gap is printed and drawn.** For any other calls, a run that succeeds without `--row` prints a Misclosure line with the measured length and bearing, or with "above zero", or with "less than" if a curve has no chord. With `--row` or without, the plat that's saved has a line between the boundary's two ends and a ring at the last one, and the area's finding says that it assumes a line across the gap. That those ends are where the calls lead, and so are apart, is only tested. So are the measuring, the digits, the red ink and the copy of the report on the plat.
 - **Labels.** The plat has a run of labels, one for each call and in order, each with that call's bearing and distance at 8 pixels or more, or else with its tag. A curve's is always a tag. Its written angle is above -90 and at most 90 degrees, and is within 0.0001 degrees of the call's bearing or its reverse, once that's turned to the deed's basis. A curve's bearing is its chord's. Working out a chord that the deed doesn't give, that the lines are drawn on those bearings, and that no other label is written, are only tested.
 - **The line table.** It has one row for each tagged straight call and no other, in the deed's order, with that call's tag, bearing and distance. With no such calls there's no table. Which calls get tags, a tag's spelling and size, that it has no other words, and where the rows stand are only tested.
 - **The curve table.** It has one row for each curve and no other, in the deed's order, with the curve's tag and turn. Each figure that the deed gives is written there as a line's would be, and every other is in parentheses. The values of those, the headings, and where the rows and cells stand are only tested.
-- **Curve checks.** A run that succeeds prints a "Curve check" line for each curve that's found to disagree, with its number and its given chord, and the report has no others. Finding that a curve disagrees, the worked-out chord and the copy on the plat are only tested.
+- **Curve checks.** A run that succeeds without `--row` prints a "Curve check" line for each curve that's found to disagree, with its number and its given chord, and the report has no others. Finding that a curve disagrees, the worked-out chord and the copy on the plat are only tested.
+- **The spreadsheet row.** The plat that's saved is the same with `--row` or without it. A run that succeeds with it prints just one line, of seven fields, whatever the title, and only once the plat is saved. In each field, control characters become spaces and nothing else changes. The last has each curve check, and all that the area's finding says after its figures. What's in the other six, and so that a gap is never shown as 0.00, is only tested. So is that the last field says nothing else but "closes exactly", and that only when the calls do.
 - **Where a label stands.** Its center is on the map. Either it has a leader that starts at the middle of its own line or arc, or its center is within 20 pixels of that middle, both across and down. Finding an arc's middle, the leader's other end, the label's full width, and its distance from other lines and labels are only tested.
 - **Saving.** A file is replaced only after a check that it's empty or begins with `<svg`, and the check is right so long as nothing else changes the file meanwhile. Telling an ordinary file from a stream, a device or a new name is only tested.
 
@@ -90,6 +113,7 @@ Only tested:
 - Labels are read back too. On irregular parcels with and without curves, narrow notches and creeks of up to 120 short calls, none is under 8 pixels, none overlaps another label, a line, an arc, a corner's dot or the gap's ring by more than a pixel, each leader ends at its own label, and a label with no leader is nearest its own line.
 - On crowded parcels, a call with room beside its line keeps its full label. Both tables' rows are read back, and measured to be 11 pixels or more, clear of each other, below the map and the panel, and on the sheet.
 - The curve check is compared with plain trigonometry, and read back from the plat.
+- On generated parcels, a row's perimeter, area and warnings are compared with the report's, and its misclosure with the survey's.
 - Files of generated bytes are replaced or kept by the rule above.
 - The warning for crossed lines is compared with a search of every pair, in which an arc is many short lines. On boundaries that wander on a grid, straight or bowed, an area with no warning is compared with a count of the squares inside.
 - Generated descriptions are written out and read back, with every kind of line end.
