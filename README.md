@@ -92,19 +92,25 @@ The numbers have no commas and no units. A row never hides a gap or a warning:
 
 Proved, for every run that doesn't panic:
 - **Bearings.** Each bearing from 0 to 1,295,999 seconds is written with its own quadrant and angle, and reads back from that text as the same number.
-- **Closure.** A misclosure counts as zero only if every curve has a chord, and the lines and chords, taken six times over, are a sum or difference of figures that close exactly: lines and their returns, equilateral triangles and regular pentagons. Any calls made of those count as closed. That no others close is a known theorem, which isn't proved here.
-- **A gap is printed and drawn.** For any other calls, a run that succeeds without `--row` prints a Misclosure line with the measured length and bearing, or with "above zero", or with "less than" if a curve has no chord. With `--row` or without, the plat that's saved has a line between the boundary's two ends and a ring at the last one, and the area's finding says that it assumes a line across the gap. That those ends are where the calls lead, and so are apart, is only tested. So are the measuring, the digits, the red ink and the copy of the report on the plat.
-- **Labels.** The plat has a run of labels, one for each call and in order, each with that call's bearing and distance at 8 pixels or more, or else with its tag. A curve's is always a tag. Its written angle is above -90 and at most 90 degrees, and is within 0.0001 degrees of the call's bearing or its reverse, once that's turned to the deed's basis. A curve's bearing is its chord's. Working out a chord that the deed doesn't give, that the lines are drawn on those bearings, and that no other label is written, are only tested.
-- **The line table.** It has one row for each tagged straight call and no other, in the deed's order, with that call's tag, bearing and distance. With no such calls there's no table. Which calls get tags, a tag's spelling and size, that it has no other words, and where the rows stand are only tested.
-- **The curve table.** It has one row for each curve and no other, in the deed's order, with the curve's tag and turn. Each figure that the deed gives is written there as a line's would be, and every other is in parentheses. The values of those, the headings, and where the rows and cells stand are only tested.
-- **Curve checks.** A run that succeeds without `--row` prints a "Curve check" line for each curve that's found to disagree, with its number and its given chord, and the report has no others. Finding that a curve disagrees, the worked-out chord and the copy on the plat are only tested.
-- **The spreadsheet row.** The plat that's saved is the same with `--row` or without it. A run that succeeds with it prints just one line, of seven fields, whatever the title, and only once the plat is saved. In each field, control characters become spaces and nothing else changes. The last has each curve check, and all that the area's finding says after its figures. What's in the other six, and so that a gap is never shown as 0.00, is only tested. So is that the last field says nothing else but "closes exactly", and that only when the calls do.
+- **Closure.** The misclosure is "none" only if every curve has a chord, and the lines and chords close exactly, with no tolerance. Calls that are made of lines and their returns, equilateral triangles and regular pentagons always count as closed. That no other calls can close is a known theorem, which isn't proved here.
+- **A gap is printed and drawn.** If the calls don't count as closed, the report's Misclosure line gives the gap's length and bearing. For a gap that's too small to measure it says "above zero", or "less than" if a curve has no chord. The Area line says that it assumes a line across the gap. The plat has a line between the boundary's two ends, and a ring at the last one. Finding those ends, measuring the gap, its digits and the red ink are only tested.
+- **Labels.** Each call has a label on the plat, with its bearing and distance at 8 pixels or more, or else with its tag. A curve's is always a tag. A label's angle is above -90 and at most 90 degrees. It's within 0.0001 degrees of the call's bearing or its reverse, once that's turned to the deed's basis. A curve's bearing is its chord's. That the lines are drawn on those bearings, and that no call has a second label, are only tested.
 - **Where a label stands.** Its center is on the map. Either it has a leader that starts at the middle of its own line or arc, or its center is within 20 pixels of that middle, both across and down. Finding an arc's middle, the leader's other end, the label's full width, and its distance from other lines and labels are only tested.
-- **Saving.** A file is replaced only after a check that it's empty or begins with `<svg`, and the check is right so long as nothing else changes the file meanwhile. Telling an ordinary file from a stream, a device or a new name is only tested.
+- **The line table.** It has one row for each tagged straight call and no other, in the deed's order, with that call's tag, bearing and distance. With no such calls there's no table. Which calls get tags, and a tag's spelling and size, are only tested.
+- **The curve table.** It has one row for each curve and no other, in the deed's order, with the curve's tag and turn. Each figure that the deed gives is there unchanged, and every other is in parentheses.
+- **Curve checks.** The report has a "Curve check" line for each curve that's found to disagree, and for no other, with the curve's number and its given chord. Finding that a curve disagrees is only tested.
+- **The spreadsheet row.** The plat is the same with `--row` or without it. The row is all that's printed, and only once the plat is saved. It's one line of seven fields, whatever the title, and control characters in it become spaces. The last field repeats each curve check, and whatever the report's Area line says after its figures. The other six fields are only tested, including that a gap is never shown as 0.00. So is when the last one says "closes exactly".
+- **Saving.** The check that a file is empty or begins with `<svg` is right, so long as nothing else changes the file meanwhile, and a file that fails it isn't replaced. Choosing which files to check is only tested, since streams, devices and new names are let through.
 
-The proofs start from the description as it was read. They end at the SVG's markup, so replacing any control characters in it and writing the file are only tested. So is the way that coordinates and distances are written out.
+Where these proofs stop:
+- They start from the description as it was read, so reading it is only tested.
+- They end where the plat, the report or the row is handed over to be written, so they don't show that it arrives. Writing it out, and replacing any control characters in the plat, are only tested.
+- They don't cover the arithmetic. The corners, the perimeter, the area, whether the area is unreliable, and a curve's worked-out figures are only tested. So are the digits that distances and coordinates are written with.
+- The tables' headings and layout, and the copy of the report on the plat, are only tested.
 
-Checked on every run, and assumed by the proof of where a label stands: that the parcel's corners and the middles of its sides are inside the map's margin, and that a direction's step is at most a pixel each way.
+REVIEWS.md has two known bugs in those gaps: a file that's named by a link can miss the check, and a report that can't be written to standard error is lost with exit code 0.
+
+The proof of where a label stands assumes two things, which are checked on every run: that the parcel's corners and the middles of its sides are inside the map's margin, and that a one-pixel step along a bearing moves at most a pixel across and down.
 
 Only tested:
 - The north arrow is read back from the SVG, and compared with the basis on generated bearings.
