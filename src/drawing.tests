@@ -138,6 +138,27 @@ pub data Written {
   is_tag: Bool,
 }
 
+fn leader_in(row: Str) -> List<Spot>? {
+  if row.contains(" class='leader'") { points_of(row) } else { none }
+}
+
+// The letters P.O.B. are level, with their middle above the baseline. They have no line of their
+// own.
+pub fn written_beginning_tag(page: Str) -> Written {
+  [element] = elements(page, "beginning-tag") else panic("expected one tag")
+  rows = page.lines()
+  at = rows.find_where(row => row == element) else panic("it's on the page")
+  Written {
+    run: [],
+    leader: leader_in(rows[at - 1]),
+    center: vec2(float(between(element, " x='", "'")), float(between(element, " y='", "'")) - 4.5),
+    along: vec2(1.0, 0.0),
+    half: vec2(22.0, 7.0),
+    font_size: 12.0,
+    is_tag: false,
+  }
+}
+
 pub fn written_labels(description: Deed) -> List<Written> {
   page = drawn(description)
   (rows, runs) = (page.lines(), call_spots(page))
@@ -150,7 +171,7 @@ pub fn written_labels(description: Deed) -> List<Written> {
     style = Style { font_size, form: form_of(row) }
     labels.push(Written {
       run: runs[i],
-      leader: if rows[at - 1].contains(" class='leader'") { points_of(rows[at - 1]) } else { none },
+      leader: leader_in(rows[at - 1]),
       center: label_center(row),
       along: vec2(radians.cos(), radians.sin()),
       half: style.extent(i + 1, description.calls[i], description.unit) / 2.0,

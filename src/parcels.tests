@@ -12,6 +12,9 @@ pub const branch: Str = embed "../examples/branch.deed"
 
 pub const elm_court: Str = embed "../examples/elm-court.deed"
 
+// This lot begins on its front line, 20 ft from the southeast corner.
+pub const front_lot = "N 90 0 0 W 380\nN 0 0 0 E 100\nN 90 0 0 E 400\nS 0 0 0 E 100\nN 90 0 0 W 20"
+
 pub type Side = Distance where it <= 1_000_000
 
 // Calls that go anywhere at all. They may cross, retrace, or differ in size a trillion times.

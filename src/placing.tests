@@ -267,3 +267,26 @@ test "few parcels with curves have a leader that crosses a label" {
   lots = List.filled_by(100, seed => labels_of(parcels.bent(seed, 1.5), seed * 12_001))
   expect lots.count(labels => has_struck_label(labels)) <= 1
 }
+
+// The middle of the letters is nearer to the point of beginning than to any other corner, or else a
+// leader joins the two. Corners within 2.5 pixels of that point count as the same one.
+fn expect_beginning_is_named(description: Deed) {
+  page = drawing.drawn(description)
+  (letters, runs) = (drawing.written_beginning_tag(page), drawing.call_spots(page))
+  beginning = runs[0][0]
+  if letters.leader is some(leader) {
+    expect leader.size == 2 and leader[0] == beginning
+    expect outside(letters, leader[1]).abs() < 0.02
+    return
+  }
+
+  for run in runs {
+    corner = run[run.size - 1]
+    if (corner - beginning).length() <= 2.5 { continue }
+    expect (letters.center - beginning).length() < (letters.center - corner).length()
+  }
+}
+
+test "P.O.B. doesn't stand at a corner that's 20 ft from the beginning" {
+  expect_beginning_is_named(deed.read(parcels.front_lot))
+}
