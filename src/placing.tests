@@ -290,3 +290,31 @@ fn expect_beginning_is_named(description: Deed) {
 test "P.O.B. doesn't stand at a corner that's 20 ft from the beginning" {
   expect_beginning_is_named(deed.read(parcels.front_lot))
 }
+
+test "P.O.B. names the beginning, wherever a parcel's calls start and stop" (
+  seed: Int,
+  start: u8,
+  north: Bearing,
+) {
+  around = each(parcels.creek(seed, 30), parcels.irregular(seed), parcels.bent(seed, 1.5))
+  at = Int(start) % around.size
+  calls = around[at..] + around[..at]
+  expect_beginning_is_named(Deed {
+    calls: calls[..calls.size - each(0, 1)],
+    basis: Basis { north },
+  })
+}
+
+test "P.O.B. names a beginning that's hemmed in by corners" (
+  steps: List<(Bearing, u8)>,
+  north: Bearing,
+) {
+  // A foot is about a pixel, so these calls wander among the places where the letters could go.
+  knot = steps.first_items(12).map(((way, feet)) => parcels.line(way, Length(1 + Int(feet) % 40)))
+  calls = knot + [parcels.line(0, 600)]
+  expect_beginning_is_named(Deed { calls, basis: Basis { north } })
+}
+
+test "P.O.B. names the beginning of any calls" (steps: Steps, north: Bearing) {
+  expect_beginning_is_named(Deed { calls: parcels.calls_of(steps), basis: Basis { north } })
+}
