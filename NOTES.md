@@ -19,9 +19,11 @@
 11. Every figure that the deed gives for a curve appears unchanged in its row, and every other is in parentheses.
 12. The plat that's saved is the same, byte for byte, with `--row` or without it.
 13. The row that `--row` prints is one line of seven fields, whatever the title. A run that saves no plat prints no row.
+14. "P.O.B." stands nearest the point of beginning, or has a leader to it. Its middle is what's measured, and a corner within 2.5 pixels of the beginning counts as the same point.
 
 ## Other rules
 - Due east and west are written as N 90°00'00" E and W, and due north and south as N and S 00°00'00" E, however the deed spelled them.
+- "P.O.B." has a leader only if none of the free spots around the beginning is a pixel nearer to it than to every other corner. Labels keep off the letters and their leader.
 - A label sits beside its line, outside the parcel if there's room, and only where no other line is nearer to it. Lines within 2.5 pixels of each other count as one. It keeps off the corner dots and the gap's ring, though its leader may pass over them. A label that doesn't fit stays parallel to its line, moves away on a leader, and shrinks as far as 8 pixels if it must. Its angle counts clockwise, so one on a vertical line reads from top to bottom.
 - If that leaves any straight call without room, the plat is crowded. A call with room beside its own line then keeps its full label, and every other call gets a tag, so no full label has a leader. Where two full labels need the same room, the earlier call has it.
 - A curve's label is always a tag. It's parallel to the chord, and stands beside the arc's middle or has a leader from there. Full labels are placed first, so a curve's tag never makes a plat crowded.

@@ -181,6 +181,7 @@ pub fn written_labels(description: Deed) -> List<Written> {
   }
 
   expect labels.size == description.calls.size
-  expect elements(page, "leader").size == labels.count(each => each.leader is not none)
+  led = (labels + [written_beginning_tag(page)]).count(each => each.leader is not none)
+  expect elements(page, "leader").size == led
   labels
 }

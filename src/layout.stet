@@ -1,7 +1,7 @@
 // Chooses where each label goes. A label's place and size may give way to its neighbors, but its
 // angle never does, and it's never left out.
-import vectors { vec2 }
 import ./bearing { quarter_turn }
+import ./beginning_tag { BeginningTag }
 import ./deed { Call, Deed, Unit }
 import ./label { FontSize, Form, Label, LegibleSize, Position, Style }
 import ./occupancy { Block, MayCross, Occupancy }
@@ -40,19 +40,11 @@ fn offsets_by_distance() -> List<(F64, F64)> {
   offsets.sorted_by(((away, along)) => away.hypot(along))
 }
 
-// Finds room for the letters P.O.B. near the point of beginning, away from the parcel if it can.
-pub fn place_beginning_tag(view: View) -> Block {
-  candidates = List
-    .filled_by(12, hour => {
-      toward = traverse.heading(hour * bearing.full_turn / 12)
-      Block.level(view.beginning() + toward.times(vec2(38.0, 24.0)), 44.0, 14.0)
-    })
-    .sorted_by(block => -(block.center - sheet.map_center).length())
-  inked = inked_by_parcel(view)
-  candidates.first_where(block => inked.has_room_for(block)) else candidates[0]
+pub fn place_beginning_tag(view: View) -> BeginningTag {
+  beginning_tag.place(view, inked_by_parcel(view))
 }
 
-pub fn place_labels(description: Deed, view: View, beginning_tag: Block) -> List<Label> {
+pub fn place_labels(description: Deed, view: View, letters: BeginningTag) -> List<Label> {
   require view.corners.size == description.calls.size + 1
 
   // Each call has exactly one label, which is upright and runs along its line.
@@ -67,7 +59,8 @@ pub fn place_labels(description: Deed, view: View, beginning_tag: Block) -> List
   claim every placed in result { placed.call is :line(_) or placed.is_tag() }
 
   var inked = inked_by_parcel(view)
-  inked.add(beginning_tag)
+  if letters.leader is some((from, to)) { inked.add_line(from, to) }
+  inked.add(letters.block)
   positions = arrange(lines_of(description.calls, view), description.unit, inked)
   var labels = List<Label>()
   for i, call in description.calls {

@@ -318,3 +318,18 @@ test "P.O.B. names a beginning that's hemmed in by corners" (
 test "P.O.B. names the beginning of any calls" (steps: Steps, north: Bearing) {
   expect_beginning_is_named(Deed { calls: parcels.calls_of(steps), basis: Basis { north } })
 }
+
+test "P.O.B. has a leader only where it needs one, and labels keep off both" (north: Bearing) {
+  // These calls wind around the beginning, so every spot is nearer to another corner.
+  spiral = "N 0 0 0 E 4\nN 90 0 0 E 4\nS 0 0 0 E 8\nN 90 0 0 W 8\nN 0 0 0 E 600"
+  (source, needs_leader) = each((parcels.front_lot, false), (spiral, true))
+  description = Deed { ..deed.read(source), basis: Basis { north } }
+  expect_beginning_is_named(description)
+
+  letters = drawing.written_beginning_tag(drawing.drawn(description))
+  expect (letters.leader is not none) == needs_leader
+  for label in drawing.written_labels(description) {
+    expect not overlap(label, letters) and not is_struck_by(letters, label.run)
+    if letters.leader is some(leader) { expect not is_struck_by(label, leader) }
+  }
+}

@@ -39,9 +39,13 @@ fn compose(description: Deed, walked: Traverse, findings: [Finding]) -> Html {
       and svg.has(result, svg.circle("gap-ring", end, 10.0))
   }
 
+  // P.O.B. stands nearest the point of beginning, or has a leader to it.
+  spec letters = layout.place_beginning_tag(fitted)
+  claim letters.names_first_of(corners) and svg.has(result, letters.draw())
+
   // The labels are written once each, in order. Each is turned to the deed's own basis, and tied to
   // the middle of its own line or arc.
-  spec placed = layout.place_labels(description, fitted, layout.place_beginning_tag(fitted))
+  spec placed = layout.place_labels(description, fitted, letters)
   claim placed.size == description.calls.size
   claim every i, call in description.calls {
     placed[i].number == i + 1
@@ -87,7 +91,7 @@ fn compose(description: Deed, walked: Traverse, findings: [Finding]) -> Html {
     frame(sheet.width, height, map_bottom),
     parcel(view),
     gap(view, walked.misclosure),
-    svg.text("beginning-tag", tag.center + vec2(0.0, 4.5), "P.O.B."),
+    tag.draw(),
     written(labels, description.unit),
     side_panel.marks,
     listed.draw(description.unit),
