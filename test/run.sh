@@ -79,3 +79,16 @@ cmp row.svg open.svg
 expect_exit 0 "$PROGRAM" --row open.deed /dev/stdout
 cmp out open.svg
 cmp err row
+
+# A link doesn't get a plat past the overwrite rule, though the shell has opened the same file.
+mkdir sync
+cp row sync/rows.tsv
+ln -s sync/rows.tsv rows.tsv
+expect_exit 2 sh -c '"$PROGRAM" --row open.deed rows.tsv >> rows.tsv'
+expect_text err overwrite
+cmp sync/rows.tsv row
+
+cp notes notes.txt
+ln -s notes.txt notes.svg
+expect_exit 2 sh -c '"$PROGRAM" open.deed notes.svg 1< notes.txt'
+cmp notes.txt notes
