@@ -13,7 +13,7 @@
 5. The north arrow points to the deed's north, so a call due north runs the same way as the arrow.
 6. The area is that of the figure that's drawn, arcs included, or is marked unreliable. It says so when it depends on closing a gap.
 7. A label is on the map, and stands beside its own line or has a leader from it.
-8. A file that isn't empty and doesn't begin with `<svg` is never replaced by a plat.
+8. A file that isn't empty and doesn't begin with `<svg` is neither replaced nor added to, whether it's named directly or by a link.
 9. A bearing and distance is never written on the map smaller than 8 pixels.
 10. A curve whose radius, arc and chord disagree is always reported, in print and on the plat.
 11. Every figure that the deed gives for a curve appears unchanged in its row, and every other is in parentheses.
@@ -41,5 +41,6 @@
 - Without a stated basis, the deed's north is up and true north isn't shown.
 - A distance may have a plus sign or an exponent, so 1e3 is 1,000.
 - A description needs at least one call, and its distances may add up to at most 9 trillion, which is about what their number type holds. A curve counts as the longer of its arc and its chord.
-- A plat sent to `/dev/stdout`, `/dev/stderr` or a link to either goes to that stream, even if the shell has pointed it at a file with something in it. If that file is given by its own name, rule 8 applies.
+- A plat sent to `/dev/stdout`, `/dev/stderr`, `/dev/fd/1`, `/dev/fd/2` or a chain of links to one of them goes to that stream, even if the shell has pointed it at a file with something in it. Under any other name that file is an ordinary one, so rule 8 applies, and an old plat is replaced.
+- If standard error goes to the very file that rule 8 protects, a run that fails gives its exit code with no message, since that would add to the file.
 - In a row's title, a mark that changes the direction of text counts as a control character, and so becomes a space.

@@ -2,5 +2,9 @@ stet 55 sha384:26ddffcae810c9e652173bd82c143449b901fbec22662ef3d37be99e9c436ea6b
 
 // All that this program may access. If its code needs more, stet check says what to add.
 limits src/main.stet
-  may read $1, /dev/stdout, /dev/stderr
+  // Only the two operands are opened. But $2 may be a chain of links, and those can be anywhere.
+  may read anything
+  // Check warns that it can't trace the name that $2's links lead to. That's still the same file.
   may edit $2
+  only src/main, src/links may use files
+  only src/links may use system.any_path, system.Path.parent

@@ -6,6 +6,7 @@ import io
 import printf
 import system
 import ./deed
+import ./links
 import ./plat
 import ./report { Finding }
 import ./row
@@ -78,23 +79,30 @@ fn save(target: Path, page: Str) {
     replaces_file(target) returned false or is_empty_or_plat(target) returned true
   }
 
-  claim if succeeds { io.save_or_print(out: some(target)) returned _ }
+  claim if succeeds {
+    last name_to_save(target) returned name and io.save_or_print(out: some(name)) returned _
+  }
 
   {
-    if replaces_file(target) and not is_empty_or_plat(target) { fail Failure.would_overwrite }
-    io.save_or_print(target, add => add(page))
+    if is_protected(target) { fail Failure.would_overwrite }
+    io.save_or_print(name_to_save(target), add => add(page))
   } catch io.Error(e) {
     fail Failure.write_failed("the plat wasn't saved: {e}")
   }
 }
 
-// A link to a standard stream, as /dev/stdout is, gets written as that stream even if it goes to a
-// file. Under its own name, the same file would be replaced.
+// Whether a path names an ordinary file. A standard stream isn't one, even if it goes to a file.
 fn replaces_file(path: Path) -> Bool {
   if io.stat(path)?.kind is not some(:file) { return false }
-  is_link = io.stat_no_follow(path)?.kind is some(:link)
-  not (is_link and (is_stdout(path) or is_stderr(path)))
+  not (is_open_as_stream(path) and links.is_standard_stream(links.follow(path)))
 }
+
+// The library writes to a stream through any link to the same file, so that needs its own name.
+fn name_to_save(path: Path) -> Path {
+  if is_open_as_stream(path) and replaces_file(path) { links.follow(path) } else { path }
+}
+
+fn is_protected(path: Path) -> Bool { replaces_file(path) and not is_empty_or_plat(path) }
 
 fn is_empty_or_plat(path: Path) -> Bool {
   claim never uses files except [files.read]
@@ -118,6 +126,8 @@ fn is_stderr(path: Path) -> Bool {
   io.is_same_file(path, "/dev/stderr") catch _ { false }
 }
 
+fn is_open_as_stream(path: Path) -> Bool { is_stdout(path) or is_stderr(path) }
+
 fn print_findings(findings: [Finding], to_stderr: Bool) {
   claim every finding in findings {
     stated = "{finding.heading}: {printf.replace_control_chars(finding.text())}"
@@ -134,20 +144,20 @@ fn print_line(line: Str, to_stderr: Bool) {
   if to_stderr { io.print_error(line) } else { Console.print(line) }
 }
 
-// Prints the message on standard error, with any control characters escaped, and returns the code.
-fn report_error(exit_code: u8, message: Str) -> u8 {
-  io.report(exit_code, "plat: {system.unquoted_line(message)}")
-}
-
 fn main() -> u8 {
   options = cli.read<Options>("plat") catch e { return cli.report(e) }
   run(options) catch failure {
-    return match failure {
-      :bad_deed(message) => report_error(1, message)
-      :would_overwrite => report_error(2, "won't overwrite a file that isn't empty or an old plat")
-      :read_failed(message) => report_error(2, message)
-      :write_failed(message) => report_error(3, message)
+    (exit_code, message): (u8, Str) = match failure {
+      :bad_deed(words) => (1, words)
+      :would_overwrite => (2, "won't overwrite a file that isn't empty or an old plat")
+      :read_failed(words) => (2, words)
+      :write_failed(words) => (3, words)
     }
+
+    // A file that's protected from the plat is protected from this message too.
+    target = options.svg.path()
+    if is_stderr(target) and (is_protected(target) catch _ { true }) { return exit_code }
+    return io.report(exit_code, "plat: {system.unquoted_line(message)}")
   }
 
   0

@@ -48,8 +48,8 @@ done
 test -L link && test -L chain
 
 # Nor is any other descriptor a standard stream.
-try notes 'a.deed /dev/stdin < sub/file >> sub/file' 3 notes
-try notes 'a.deed /dev/fd/3 3>> sub/file >> sub/file' 3 notes
+try notes 'a.deed /dev/stdin < sub/file >> sub/file' 2 notes
+try notes 'a.deed /dev/fd/3 3>> sub/file >> sub/file' 2 notes
 
 # A stream takes the plat wherever it goes, by any name.
 cat notes plat.svg > both
