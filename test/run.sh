@@ -92,3 +92,9 @@ cp notes notes.txt
 ln -s notes.txt notes.svg
 expect_exit 2 sh -c '"$PROGRAM" open.deed notes.svg 1< notes.txt'
 cmp notes.txt notes
+
+# A row or a report that standard error can't take is a failure, though the plat is saved.
+for option in --row ''; do
+  expect_exit 101 sh -c "\"\$PROGRAM\" $option open.deed /dev/stdout > full.svg 2> /dev/full"
+  cmp full.svg open.svg
+done
