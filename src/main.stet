@@ -5,6 +5,7 @@ import cli
 import io
 import printf
 import system
+import unix { Stderr }
 import ./deed
 import ./links
 import ./plat
@@ -27,7 +28,8 @@ type Failure = bad_deed(Text) | would_overwrite | read_failed(Text) | write_fail
 
 fn run(options: Options) {
   // A run that succeeds has saved the plat of the deed that it read, which no option changes. It
-  // has printed its row, or else its misclosure and every other finding.
+  // has printed its row, or else its misclosure and every other finding. Standard error has to
+  // have taken what it was sent. For standard output, the runtime sees to that.
   claim if succeeds {
     any deed.read(_) returned description {
       walked = traverse.walk(description)
@@ -40,7 +42,7 @@ fn run(options: Options) {
 
       any save(_, page) returned _ { page == plat.draw(description, walked, findings) }
         and (any Console.print(line) returned _ { line == stated }
-          or any io.print_error(line) returned _ { line == stated })
+          or any Stderr.write(bytes) returned :done { bytes == "{stated}\n".bytes })
         and (options.row or any print_findings(printed, _) returned _ { printed == findings })
     }
   }
@@ -129,10 +131,12 @@ fn is_stderr(path: Path) -> Bool {
 fn is_open_as_stream(path: Path) -> Bool { is_stdout(path) or is_stderr(path) }
 
 fn print_findings(findings: [Finding], to_stderr: Bool) {
-  claim every finding in findings {
-    stated = "{finding.heading}: {printf.replace_control_chars(finding.text())}"
-    any Console.print(line) returned _ { line == stated }
-      or any io.print_error(line) returned _ { line == stated }
+  claim if succeeds {
+    every finding in findings {
+      stated = "{finding.heading}: {printf.replace_control_chars(finding.text())}"
+      any Console.print(line) returned _ { line == stated }
+        or any Stderr.write(bytes) returned :done { bytes == "{stated}\n".bytes }
+    }
   }
 
   for finding in findings {

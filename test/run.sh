@@ -98,3 +98,28 @@ for option in --row ''; do
   expect_exit 101 sh -c "\"\$PROGRAM\" $option open.deed /dev/stdout > full.svg 2> /dev/full"
   cmp full.svg open.svg
 done
+
+# So it is wherever they're lost: on either stream, or in a file that the plat has replaced.
+ln -s lost.svg lost-link.svg
+for option in --row ''; do
+  for rest in \
+    'lost.svg > /dev/full' 'lost.svg >&-' 'lost.svg 1< open.deed' \
+    'lost.svg > lost.svg 2> /dev/full' 'stdout.svg > lost.svg 2> /dev/full' \
+    '/dev/stdout > lost.svg 2>&-' '/dev/stdout > lost.svg 2< open.deed' \
+    'lost.svg > lost.svg 2>&1' 'lost-link.svg > lost.svg 2>&1'
+  do
+    rm -f lost.svg
+    expect_exit 101 sh -c "\"\$PROGRAM\" $option open.deed $rest"
+    cmp lost.svg open.svg
+  done
+done
+
+expect_exit 101 sh -c '"$PROGRAM" open.deed /dev/stderr > /dev/full'
+expect_text err '</svg>'
+
+# A run that fails for another reason keeps its own code.
+expect_exit 1 sh -c '"$PROGRAM" --row notes /dev/stdout 2> /dev/full'
+expect_exit 2 sh -c '"$PROGRAM" --row missing /dev/stdout 2> /dev/full'
+expect_exit 2 sh -c '"$PROGRAM" --row open.deed notes 2> /dev/full'
+expect_exit 2 sh -c '"$PROGRAM" --row 2> /dev/full'
+expect_exit 3 sh -c '"$PROGRAM" --row open.deed /dev/stdout > /dev/full 2> /dev/full'
