@@ -20,6 +20,7 @@
 12. The plat that's saved is the same, byte for byte, with `--row` or without it.
 13. The row that `--row` prints is one line of seven fields, whatever the title. A run that saves no plat prints no row.
 14. "P.O.B." stands nearest the point of beginning, or has a leader to it. Its middle is what's measured, and a corner within 2.5 pixels of the beginning counts as the same point.
+15. Exit code 0 means that the plat was saved, and that its report or row was written.
 
 ## Other rules
 - Due east and west are written as N 90°00'00" E and W, and due north and south as N and S 00°00'00" E, however the deed spelled them.
@@ -43,4 +44,5 @@
 - A description needs at least one call, and its distances may add up to at most 9 trillion, which is about what their number type holds. A curve counts as the longer of its arc and its chord.
 - A plat sent to `/dev/stdout`, `/dev/stderr`, `/dev/fd/1`, `/dev/fd/2` or a chain of links to one of them goes to that stream, even if the shell has pointed it at a file with something in it. Under any other name that file is an ordinary one, so rule 8 applies, and an old plat is replaced.
 - If standard error goes to the very file that rule 8 protects, a run that fails gives its exit code with no message, since that would add to the file.
+- If both standard streams go to the file that the plat replaces, the report or row has nowhere to go, and the exit code is 101.
 - In a row's title, a mark that changes the direction of text counts as a control character, and so becomes a space.

@@ -23,8 +23,13 @@ data Options {
 
 Options is cli.Cli { deed as "DEED", svg as "SVG" }
 
-// The ways that a run can fail. Each one holds the message for the user.
-type Failure = bad_deed(Text) | would_overwrite | read_failed(Text) | write_failed(Text)
+// The ways that a run can fail, with any details for the user.
+type Failure =
+  | bad_deed(Text)
+  | would_overwrite
+  | read_failed(Text)
+  | write_failed(Text)
+  | report_lost
 
 fn run(options: Options) {
   // A run that succeeds has saved the plat of the deed that it read, which no option changes. It
@@ -48,13 +53,13 @@ fn run(options: Options) {
   }
 
   // The report keeps to standard output, unless the plat has taken that.
-  claim before io.print_error(_) { is_stdout returned true }
+  claim before Stderr.write(_) { is_stdout returned true }
   claim before Console.print(_) { is_stdout returned false }
 
   // A row is all that's printed, and only once the plat is saved.
   claim before Console.print(_) { save returned _ }
-  claim before io.print_error(_) { save returned _ }
-  claim if options.row { Console.print.calls.size + io.print_error.calls.size <= 1 }
+  claim before Stderr.write(_) { save returned _ }
+  claim if options.row { Console.print.calls.size + Stderr.write.calls.size <= 1 }
 
   input = io.reader_or_stdin(options.deed.path()).read_all() catch e {
     fail Failure.read_failed("{e}")
@@ -66,9 +71,13 @@ fn run(options: Options) {
   walked = traverse.walk(description)
   findings = report.findings(description, walked)
 
-  // This has to be asked first, since saving replaces the file.
-  takes_stdout = is_stdout(options.svg.path())
-  save(options.svg.path(), plat.draw(description, walked, findings))
+  // These have to be asked first, since saving replaces the file. If both streams go to that file,
+  // the report has nowhere left to go.
+  target = options.svg.path()
+  takes_stdout = is_stdout(target)
+  takes_both = takes_stdout and is_stderr(target) and (replaces_file(target) catch _ { false })
+  save(target, plat.draw(description, walked, findings))
+  if takes_both { fail Failure.report_lost }
   if options.row {
     print_line(row.line(description, walked, findings), takes_stdout)
   } else {
@@ -145,7 +154,8 @@ fn print_findings(findings: [Finding], to_stderr: Bool) {
 }
 
 fn print_line(line: Str, to_stderr: Bool) {
-  if to_stderr { io.print_error(line) } else { Console.print(line) }
+  if not to_stderr { return Console.print(line) }
+  if Stderr.write("{line}\n") is not :done { fail Failure.report_lost }
 }
 
 fn main() -> u8 {
@@ -156,6 +166,8 @@ fn main() -> u8 {
       :would_overwrite => (2, "won't overwrite a file that isn't empty or an old plat")
       :read_failed(words) => (2, words)
       :write_failed(words) => (3, words)
+      // It was bound for standard error, so a message would be lost too.
+      :report_lost => return 101
     }
 
     // A file that's protected from the plat is protected from this message too.
