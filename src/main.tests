@@ -447,3 +447,33 @@ test "a run that saves no plat prints no row, and fails as it would without one"
     expect read_file("chain.tsv") == chain
   })
 }
+
+const triangle = "N 0 0 0 E 100\nS 60 0 0 E 100\nS 60 0 0 W 100\n"
+const forty = "N 0 0 0 E 1320\nN 90 0 0 E 1320\nS 0 0 0 E 1320\nN 90 0 0 W 1320\n"
+
+test "a title that begins like a quotation or a formula gets an apostrophe" with scenarios {
+  short = "N 0 0 0 E 330\nN 90 0 0 E 660\nS 0 0 0 E 330\nN 90 0 0 W 659.5\n"
+  strip = "N 0 0 0 E 10\nN 90 0 0 E 4\nS 0 0 0 E 10\nN 90 0 0 W 4\nunit: chains\n"
+  (source, row) = each(
+    (
+      "title: \"Old Mill tract\n{triangle}",
+      "'\"Old Mill tract\t3\tfeet\t300.00\t0.00\t0.0994\tcloses exactly",
+    ),
+    ("title: =1+1\n{short}", "'=1+1\t4\tfeet\t1979.50\t0.50\t5.0000\t{assumes}"),
+    (
+      "title:   -4 acres, sold off in 1931\n{strip}",
+      "'-4 acres, sold off in 1931\t4\tchains\t28.00\t0.00\t4.0000\tcloses exactly",
+    ),
+    (
+      "title: \u{1}@ the ford\n{square}",
+      "' @ the ford\t4\tfeet\t400.00\t0.00\t0.2296\tcloses exactly",
+    ),
+    ("title: +40 acres\n{forty}", "'+40 acres\t4\tfeet\t5280.00\t0.00\t40.0000\tcloses exactly"),
+  )
+  expect_row(source, row)
+}
+
+test "a title that only has such marks further on stays as it is" with scenarios {
+  title = `'49 survey, "NE" = 40 +/-`
+  expect_row("title: {title}\n{forty}", "{title}\t4\tfeet\t5280.00\t0.00\t40.0000\tcloses exactly")
+}
