@@ -11,6 +11,13 @@ pub fn line(description: Deed, walked: Traverse, findings: [Finding]) -> Text {
     result.bytes.parts('\t')[i] == with_spaces_for_controls(field).bytes
   }
 
+  // A spreadsheet can't take the title for a formula, or for a quotation that runs on.
+  claim every at, byte in result.bytes {
+    if byte is '"' | '=' | '+' | '-' | '@' {
+      any earlier in result.bytes[..at] { earlier != ' ' }
+    }
+  }
+
   fields(description, walked, findings).map(field => with_spaces_for_controls(field)).join("\t")
 }
 

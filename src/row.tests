@@ -21,6 +21,15 @@ test "a row is one line of seven fields, whatever the title" (before: Text, afte
   expect not found[0].chars.any(char => char.is_unsafe_to_print())
 }
 
+test "a title gets an apostrophe just if a spreadsheet wouldn't take it for words" (rest: Text) {
+  blank = each("", " ", "\t", " \u{1}\u{202e} ")
+  first = Char(u8(each(0x21..0x7f)))
+  found = cells_of(Deed { ..deed.read(square), title: "{blank}{first}{rest}" })[0]
+  guard = if `"=+-@`.contains("{first}") { "'" } else { "" }
+  expect found.starts_with("{guard}{" ".repeat(blank.char_count())}{first}")
+  expect found.char_count() == guard.size + blank.char_count() + 1 + rest.char_count()
+}
+
 test "each control character in a title becomes a space, and nothing else changes" {
   code = each(0..0x100)
   char = Char(u8(code))
