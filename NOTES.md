@@ -1,9 +1,7 @@
 # Notes
 
 ## Open questions
-- **May a row show a tiny gap as 0.00?** `--row` is to round the misclosure to two places, but rule 4 says that a gap is always printed. So a gap that would round to 0.00 keeps the report's digits, such as 0.0033. One that's too small to measure has no digits, so its field has the report's words, such as "above zero, but less than 1 in 1,000,000,000". Only calls that close exactly give 0.00.
-- **May a row leave out the report's warnings?** Its seventh field is to be one of two phrases, but rules 6 and 10 say that an unreliable area is marked, and that a curve that disagrees is reported in print. So those warnings follow the phrase in that field, each after a semicolon. A deed with no warning has just the phrase.
-- **Should a row guard a title against the spreadsheet?** A title is written as it is, but for its control characters. A spreadsheet may take one that begins with `=`, `+`, `-` or `@` for a formula, and one that begins with `"` for quoted text.
+None.
 
 ## Rules that must always hold
 1. A bearing that's written as quadrant text reads back as the same number of seconds.

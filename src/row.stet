@@ -8,7 +8,9 @@ pub fn line(description: Deed, walked: Traverse, findings: [Finding]) -> Text {
   claim every byte in result.bytes { byte >= ' ' or byte == '\t' }
   claim result.bytes.parts('\t').size == 7
   claim every i, field in fields(description, walked, findings) {
-    result.bytes.parts('\t')[i] == with_spaces_for_controls(field).bytes
+    plain = with_spaces_for_controls(field)
+    result.bytes.parts('\t')[i]
+      == if i == 0 and opens_formula_or_quote(plain.bytes) { "'{plain}".bytes } else { plain.bytes }
   }
 
   // A spreadsheet can't take the title for a formula, or for a quotation that runs on.
@@ -18,7 +20,22 @@ pub fn line(description: Deed, walked: Traverse, findings: [Finding]) -> Text {
     }
   }
 
-  fields(description, walked, findings).map(field => with_spaces_for_controls(field)).join("\t")
+  var cells = fields(description, walked, findings).map(field => with_spaces_for_controls(field))
+  if needs_apostrophe(cells[0]) { cells[0] = "'{cells[0]}" }
+  cells.join("\t")
+}
+
+spec fn opens_formula_or_quote(cell: [u8]) -> Bool {
+  any at, byte in cell {
+    byte is '"' | '=' | '+' | '-' | '@' and every earlier in 0..at { cell[earlier] == ' ' }
+  }
+}
+
+fn needs_apostrophe(title: Str) -> Bool {
+  claim result == opens_formula_or_quote(title.bytes)
+
+  first = title.bytes.find_where(byte => byte != ' ') else return false
+  title[first] is '"' | '=' | '+' | '-' | '@'
 }
 
 fn fields(description: Deed, walked: Traverse, findings: [Finding]) -> [Text; 7] {

@@ -17,7 +17,9 @@ test "a row is one line of seven fields, whatever the title" (before: Text, afte
   title = "{before}{each("", "\t", "\n", "\r\n", "\u{85}", "\u{2028}")}{after}"
   found = cells_of(Deed { ..plain, title })
   expect found[1..] == ["4", "feet", "400.00", "0.00", "0.2296", "closes exactly"]
-  expect found[0].char_count() == title.char_count()
+  first = title.chars.first_where(char => char != ' ' and not char.is_unsafe_to_print())
+  is_guarded = first is some('"' | '=' | '+' | '-' | '@')
+  expect found[0].char_count() == title.char_count() + if is_guarded { 1 } else { 0 }
   expect not found[0].chars.any(char => char.is_unsafe_to_print())
 }
 
