@@ -83,7 +83,10 @@ pub fn label_words(element: Str) -> List<Text> {
   spans.flat_map(span => span.split_text("\u{2002}").map(words => "{words}"))
 }
 
-fn unescaped(words: Str) -> Text { words.replace("&#39;", "'").replace("&quot;", `"`) }
+pub fn unescaped(words: Str) -> Text {
+  quoted = words.replace("&#39;", "'").replace("&quot;", `"`)
+  quoted.replace("&lt;", "<").replace("&gt;", ">").replace("&amp;", "&")
+}
 
 // These are Helvetica's and Arial's widths, in thousandths of an em.
 table glyph_width(glyph: Char) -> Int {

@@ -1,5 +1,6 @@
 import ./deed { Basis, Call }
 import ./drawing
+import ./fonts
 import ./parcels
 
 // These are the widths of Times Bold and of Helvetica, whichever is wider, in thousandths of an em.
@@ -40,4 +41,34 @@ test "a title and a basis are written in full, on the sheet" (runs: List<(Glyph,
     start = drawing.float(drawing.between(row, " x='", "'"))
     expect start + ems(drawing.between(row, ">", "<")) * font_size <= sheet_width
   }
+}
+
+fn expect_inside_frame(words: Str) {
+  basis = Basis { north: 0, name: words }
+  page = drawing.drawn(Deed { title: words, basis, calls: [parcels.line(0, 1)] })
+  frame = drawing.between(page, `<rect class="frame"`, "/>")
+  [x, across] = [` x="`, ` width="`].map(name => drawing.float(drawing.between(frame, name, `"`)))
+    else panic("there are two")
+
+  for (class, font, font_size) in [
+    ("title", fonts.serif_bold, 19.0),
+    ("finding", fonts.sans, 13.0),
+  ] {
+    expect drawing.words_of(page, class).replace(" ", "").starts_with(words.replace(" ", ""))
+    for row in drawing.elements(page, class) {
+      start = drawing.float(drawing.between(row, " x='", "'"))
+      shown = drawing.unescaped(drawing.between(row, ">", "<"))
+      expect start + fonts.ems(font, shown) * font_size < x + across - 1.0
+    }
+  }
+}
+
+test "a title or a basis in Cyrillic or Greek capitals ends inside the frame" {
+  expect_inside_frame(
+    each(
+      "ДОМОВЛАДЕНИЕ ШИШКИНА",
+      "ΘΕΣΣΑΛΟΝΙΚΗΣ ΑΡΙΘΜΟΣ 12",
+      "ЗЕМЕЛЬНЫЙ УЧАСТОК ЖИЛИЩНОГО ФОНДА МОСКОВСКОЙ ОБЛАСТИ",
+    )
+  )
 }
