@@ -72,3 +72,17 @@ test "a title or a basis in Cyrillic or Greek capitals ends inside the frame" {
     )
   )
 }
+
+const glyphs: List<Char> = fonts.sans.flat_map(((_, listed)) => listed.char_list())
+
+test "a row that's full of any one letter or mark ends inside the frame" {
+  expect_inside_frame("{glyphs[each(0..glyphs.size)]}".repeat(150).trim())
+}
+
+test "any mixture of letters and marks ends inside the frame" (runs: List<(u16, u8, Bool)>) {
+  words = runs.first_items(20).map(((glyph, times, ends_word)) => {
+    "{glyphs[Int(glyph) % glyphs.size]}".repeat(1 + times % 24) + if ends_word { " " } else { "" }
+  })
+
+  expect_inside_frame(words.join(""))
+}
