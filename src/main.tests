@@ -477,3 +477,26 @@ test "a title that only has such marks further on stays as it is" with scenarios
   title = `'49 survey, "NE" = 40 +/-`
   expect_row("title: {title}\n{forty}", "{title}\t4\tfeet\t5280.00\t0.00\t40.0000\tcloses exactly")
 }
+
+test "a lot that begins near a corner is reported as usual" with scenarios {
+  stdout = """
+    Basis of bearings: none stated
+    Perimeter: 1,000.00 ft in 5 calls
+    Misclosure: none; the calls close exactly
+    Area: 40,000.00 sq ft (0.9183 acres)
+
+    """
+  expect_reported(parcels.front_lot, stdout)
+}
+
+test "a basis that wraps on the plat is one line of the report" with scenarios {
+  name = "ЗЕМЕЛЬНЫЙ УЧАСТОК ЖИЛИЩНОГО ФОНДА МОСКОВСКОЙ ОБЛАСТИ"
+  stdout = """
+    Basis of bearings: {name}; N 01°00'00" E true is the deed's north
+    Perimeter: 400.00 ft in 4 calls
+    Misclosure: none; the calls close exactly
+    Area: 10,000.00 sq ft (0.2296 acres)
+
+    """
+  expect_reported("title: ДОМОВЛАДЕНИЕ ШИШКИНА\nbasis: N 1 0 0 E, {name}\n{square}", stdout)
+}

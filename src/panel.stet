@@ -6,12 +6,15 @@ import unicode/wrapping
 import ./deed { Deed }
 import ./detail
 import ./legend
+import ./lettering
 import ./report { Finding }
 import ./sheet { View }
 import ./svg
 import ./traverse { Misclosure }
 
 const left = sheet.map_side + 20.0
+
+// This stops 8% short of the frame, for letters that are wider than their estimates.
 const width = sheet.panel_width - 54.0
 
 pub data Panel { marks: Html, bottom: F64 }
@@ -58,31 +61,20 @@ fn Panel.add_paragraph(edit self, class: Str, font_size: F64, words: Str) {
 // Breaks at spaces, and inside a word only if it's wider than a whole row.
 fn rows_of(words: Str, max_ems: F64) -> List<Text> {
   var rows = List<Text>()
-  for line in wrapping.at_spaces(words, max_ems, part => text_width(part)) {
+  for line in wrapping.at_spaces(words, max_ems, part => lettering.width(part)) {
     var row = "", ems = 0.0
     for character in unicode.graphemes(line) {
-      if ems + text_width(character) > max_ems {
+      if ems + lettering.width(character) > max_ems {
         rows.push(row)
         (row, ems) = ("", 0.0)
       }
 
       row.add(character)
-      ems += text_width(character)
+      ems += lettering.width(character)
     }
 
     rows.push(row)
   }
 
   rows
-}
-
-// The viewer chooses the font, so this is an estimate, in ems, that errs on the wide side.
-fn text_width(words: Str) -> F64 {
-  capitals = words.bytes.count(byte => byte is 'A'..='Z')
-  narrow = words.bytes.count(byte => byte is ' ' | '.' | ',' | '\'' | 'i' | 'l' | 't')
-  wide = words.bytes.count(byte => byte is 'M' | 'W' | 'm' | 'w' | '@' | '%')
-  F64(unicode.display_width(words)) * 0.56
-    + F64(capitals) * 0.22
-    + F64(wide) * 0.35
-    - F64(narrow) * 0.26
 }
