@@ -1,7 +1,5 @@
 import ./deed { Distance }
-import ./parcels
-
-type Side = Distance where it <= 1_000_000
+import ./parcels { SideLength }
 
 // Every exact closure is made by adding and subtracting these: a line and its return, and two
 // regular polygons.
@@ -18,23 +16,27 @@ fn regular(sides: Int, start: Bearing, distance: Distance) -> List<Course> {
   })
 }
 
-fn joined(shapes: [(Shape, Bearing, Side)]) -> List<Course> {
+fn joined(shapes: [(Shape, Bearing, SideLength)]) -> List<Course> {
   shapes.flat_map(((shape, start, side)) => regular(shape.sides, start, side))
 }
 
-test "a regular polygon closes at any bearing" (start: Bearing, side: Side) {
+test "a regular polygon closes at any bearing" (start: Bearing, side: SideLength) {
   expect is_exact(regular(each(2, 3, 4, 5, 6, 8, 9, 25, 30), start, side))
 }
 
-test "closed figures close together in any order" (shapes: List<(Shape, Bearing, Side)>) {
+test "closed figures close together in any order" (shapes: List<(Shape, Bearing, SideLength)>) {
   expect is_exact(joined(shapes).sorted_by(call => call.bearing))
 }
 
-test "one more call opens them" (shapes: List<(Shape, Bearing, Side)>, way: Bearing, side: Side) {
+test "one more call opens them" (
+  shapes: List<(Shape, Bearing, SideLength)>,
+  way: Bearing,
+  side: SideLength,
+) {
   expect not is_exact(joined(shapes) + [Course { bearing: way, distance: side }])
 }
 
-test "one second or one millionth opens them" (shape: Shape, start: Bearing, side: Side) {
+test "one second or one millionth opens them" (shape: Shape, start: Bearing, side: SideLength) {
   var calls = regular(shape.sides, start, side)
   if each(true, false) {
     calls[0].bearing = bearing.turned(start, 1)

@@ -1,6 +1,6 @@
 // These tests read the table back from the finished SVG.
 import ./deed { Deed }
-import ./drawing { Cell, between, drawn, elements, float, table_rows }
+import ./drawing { Cell, drawn, elements, float, table_rows, y_of }
 import ./model
 import ./parcels
 
@@ -59,10 +59,8 @@ test "each curve has a row, in order, whose worked-out figures are the model's" 
   expect rows.size == listed
 }
 
-// Bold letters are up to a tenth wider.
-fn end(cell: Cell) -> F64 {
-  cell.start.x + drawing.ems(cell.words) * cell.font_size * 1.1
-}
+// The headings' bold letters are up to a tenth wider, and every row is given that much room.
+const bold = 1.1
 
 test "rows run down and then across under their headings, apart and on the sheet" {
   call = each(
@@ -80,15 +78,15 @@ test "rows run down and then across under their headings, apart and on the sheet
   var right = 14.0
   for i, column in in_columns {
     expect heads[i].map(cell => cell.words) == headings[..] and heads[i][0].start.x > right + 12.0
-    var above = float(between(elements(page, "table-heading")[0], " y='", "'"))
+    var above = y_of(elements(page, "table-heading")[0])
     for row in [heads[i]][..] + column {
       expect row[0].font_size >= 11.0 and row[0].start.y >= above + 1.2 * row[0].font_size
       expect row.map(cell => cell.start.x) == heads[i].map(cell => cell.start.x)
-      for j in 1..6 { expect end(row[j - 1]) + 4.0 < row[j].start.x }
-      (above, right) = (row[0].start.y, max(right, end(row[5])))
+      for j in 1..6 { expect row[j - 1].end(widened: bold) + 4.0 < row[j].start.x }
+      (above, right) = (row[0].start.y, max(right, row[5].end(widened: bold)))
     }
 
-    expect above < float(between(page, `height="`, `"`)) - 26.0
+    expect above < drawing.height_of(page) - 26.0
   }
 
   expect right < 1126.0
@@ -100,8 +98,8 @@ test "the curve table is below the panel and the line table, which lists no curv
   expect drawing.words_of(page, "table-heading") == "Line table Curve table"
   expect table_rows(page).all(row => row[0].words.starts_with("L")) and rows_of(page).size == 1
 
-  heading = float(between(elements(page, "table-heading")[1], " y='", "'"))
+  heading = y_of(elements(page, "table-heading")[1])
   for class in ["title", "finding", "warning", "table-row"] {
-    expect elements(page, class).all(row => float(between(row, " y='", "'")) < heading - 30.0)
+    expect elements(page, class).all(row => y_of(row) < heading - 30.0)
   }
 }

@@ -23,6 +23,11 @@ pub fn between(source: Str, before: Str, after: Str) -> Text {
 
 pub fn float(source: Str) -> F64 { source.to_float() else panic("not a number") }
 
+pub fn x_of(element: Str) -> F64 { float(between(element, " x='", "'")) }
+pub fn y_of(element: Str) -> F64 { float(between(element, " y='", "'")) }
+pub fn font_size_of(element: Str) -> F64 { float(between(element, "font-size='", "'")) }
+pub fn height_of(page: Str) -> F64 { float(between(page, `height="`, `"`)) }
+
 pub fn spot(pair: Str) -> Spot {
   (x, y) = pair.cut(',')
   vec2(float(x), float(y else ""))
@@ -107,12 +112,15 @@ pub fn ems(words: Str) -> F64 {
 
 pub data Cell { start: Spot, font_size: F64, words: Text }
 
+// Returns the x at which a cell's words end.
+pub fn Cell.end(self, widened: F64 = 1.0) -> F64 { @start.x + ems(@words) * @font_size * widened }
+
 // Returns the cells of each row of a table.
 pub fn table_rows(page: Str, class: Str = "table-row") -> List<List<Cell>> {
   elements(page, class).map(row => {
-    (y, font_size) = (float(between(row, " y='", "'")), float(between(row, "font-size='", "'")))
+    (y, font_size) = (y_of(row), font_size_of(row))
     row.split_text("<tspan").list()[1..].map(span => Cell {
-      start: vec2(float(between(span, " x='", "'")), y),
+      start: vec2(x_of(span), y),
       font_size,
       words: unescaped(between(span, ">", "<")),
     })
@@ -141,6 +149,21 @@ pub data Written {
   is_tag: Bool,
 }
 
+pub fn across(way: Spot) -> Spot { vec2(-way.y, way.x) }
+
+// Returns how far a label reaches from its center in one direction.
+pub fn reach(label: Written, way: Spot) -> F64 {
+  label.along.dot(way).abs() * label.half.x + label.along.cross(way).abs() * label.half.y
+}
+
+// Two convex shapes are apart if their shadows are, along a side of one or the other. The layout
+// looks at points a pixel apart, so up to a pixel doesn't count.
+pub fn overlap(a: Written, b: Written) -> Bool {
+  [a.along, across(a.along), b.along, across(b.along)].all(way => {
+    (a.center - b.center).dot(way).abs() < reach(a, way) + reach(b, way) - 1.0
+  })
+}
+
 fn leader_in(row: Str) -> List<Spot>? {
   if row.contains(" class='leader'") { points_of(row) } else { none }
 }
@@ -154,7 +177,7 @@ pub fn written_beginning_tag(page: Str) -> Written {
   Written {
     run: [],
     leader: leader_in(rows[at - 1]),
-    center: vec2(float(between(element, " x='", "'")), float(between(element, " y='", "'")) - 4.5),
+    center: vec2(x_of(element), y_of(element) - 4.5),
     along: vec2(1.0, 0.0),
     half: vec2(22.0, 7.0),
     font_size: 12.0,
@@ -170,7 +193,7 @@ pub fn written_labels(description: Deed) -> List<Written> {
     if not row.contains(" class='label'") { continue }
     i = labels.size
     radians = label_degrees(row).to_radians()
-    font_size = float(between(row, "font-size='", "'"))
+    font_size = font_size_of(row)
     style = Style { font_size, form: form_of(row) }
     labels.push(Written {
       run: runs[i],

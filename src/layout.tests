@@ -1,3 +1,4 @@
+import ./drawing { overlap, written_labels }
 import ./parcels
 
 fn labels_of(description: Deed) -> List<Label> {
@@ -10,24 +11,6 @@ fn regular_polygon(sides: Int) -> Deed {
   Deed { calls: List.filled_by(sides, i => parcels.line(i * turn, 100)) }
 }
 
-// Two rectangles are apart if their shadows are, along a side of one or the other.
-fn overlap(a: Label, b: Label) -> Bool {
-  blocks = [a, b].map(placed => {
-    extent = placed.position.style.extent(placed.number, placed.call, :feet)
-    along =
-      traverse.heading(bearing.turned(bearing.half_turn, -parcels.course_of(placed.call).bearing))
-    Block { center: placed.position.center, along, width: extent.x, height: extent.y }
-  })
-
-  [blocks[0].along, blocks[0].across(), blocks[1].along, blocks[1].across()].all(axis => {
-    shadows = blocks.sum(block => {
-      block.along.dot(axis).abs() * block.width + block.across().dot(axis).abs() * block.height
-    })
-
-    (blocks[0].center - blocks[1].center).dot(axis).abs() < shadows / 2.0 - 1.0
-  })
-}
-
 test "only a line that's too short for its label gets a leader" {
   labels = labels_of(deed.read("N 0 0 0 E 500\nN 90 0 0 E 10\nS 45 0 0 E 100\nS 0 0 0 E 400"))
   expect labels.map(placed => placed.position.leader is not none) == [false, true, false, false]
@@ -37,12 +20,12 @@ test "only a line that's too short for its label gets a leader" {
 }
 
 test "labels shrink and move so as not to overlap" {
-  labels = labels_of(regular_polygon(each(3, 12, 30, 60, 100)))
+  labels = written_labels(regular_polygon(each(3, 12, 30, 60, 100)))
   for i, a in labels { expect not labels[..i].any(b => overlap(a, b)) }
 }
 
 test "a line that's walked twice has a label on each side" {
-  [out, back] = labels_of(deed.read("N 45 0 0 E 9\nS 45 0 0 W 9")) else panic("expected two")
+  [out, back] = written_labels(deed.read("N 45 0 0 E 9\nS 45 0 0 W 9")) else panic("expected two")
   expect not overlap(out, back)
 }
 

@@ -1,5 +1,5 @@
 import ./deed { Course }
-import ./drawing { Cell, between, elements, float, table_rows }
+import ./drawing { elements, table_rows, y_of }
 import ./label { Form, Position, Style }
 
 fn labels_of(calls: [(Course, Form)]) -> List<Label> {
@@ -47,16 +47,12 @@ test "rows run down and then across, in every column that fits" {
     == ["L1 L2 L3", "L4 L5 L6", "L7 L8", "L9 L10", "L11 L12"]
 }
 
-fn end(written: Cell) -> F64 {
-  written.start.x + drawing.ems(written.words) * written.font_size
-}
-
 fn expect_laid_out(labels: [Label], unit: Unit) {
   listed = LineTable.new(labels, unit, 900.0)
   marks = listed.draw(unit)
   rows = table_rows(marks.text())
   if rows.is_empty() { return }
-  heading = float(between(elements(marks.text(), "table-heading")[0], " y='", "'"))
+  heading = y_of(elements(marks.text(), "table-heading")[0])
   expect heading >= 915.0
 
   // Each row is under the one before it, or else heads a column to the right of all the others.
@@ -64,14 +60,14 @@ fn expect_laid_out(labels: [Label], unit: Unit) {
   for i, row in rows {
     (start, size) = (row[0].start, row[0].font_size)
     expect size >= 11.0 and heading + 1.2 * size <= start.y <= 900.0 + listed.height - size
-    expect end(row[0]) + 4.0 < row[1].start.x and end(row[1]) + 4.0 < row[2].start.x
+    expect row[0].end() + 4.0 < row[1].start.x and row[1].end() + 4.0 < row[2].start.x
     if i > 0 and start.x == rows[i - 1][0].start.x {
       expect start.y >= rows[i - 1][0].start.y + 1.2 * size
     } else {
       expect start.x > right + size and start.y == rows[0][0].start.y
     }
 
-    right = max(right, end(row[2]))
+    right = max(right, row[2].end())
   }
 
   expect right < 1126.0

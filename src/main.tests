@@ -2,7 +2,7 @@
 import server/scenarios { CommandResult, read_file, run_command, write_file }
 import ./bearing
 import ./drawing
-import ./parcels
+import ./parcels { square }
 
 const lot = "N 0 0 0 E 100\nN 90 0 0 E 100\nS 0 0 0 E 96\nN 90 0 0 W 97\n"
 
@@ -106,8 +106,6 @@ test "no description is overwritten, wherever the calls come from" (seed: Int) w
     expect read_file("kept") == kept
   })
 }
-
-const square = "N 0 0 0 E 100\nN 90 0 0 E 100\nS 0 0 0 E 100\nN 90 0 0 W 100\n"
 
 test "a half-typed description and a file of notes aren't overwritten" with scenarios {
   half_typed = "title: Half typed\nN 0 0 0 E 660\nN 90 0 0 E 1,320.0O\n"

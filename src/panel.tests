@@ -38,7 +38,7 @@ test "a title and a basis are written in full, on the sheet" (runs: List<(Glyph,
   (class, font_size) = each(("title", 19.0), ("finding", 13.0))
   expect drawing.words_of(page, class).replace(" ", "").starts_with(words.replace(" ", ""))
   for row in drawing.elements(page, class) {
-    start = drawing.float(drawing.between(row, " x='", "'"))
+    start = drawing.x_of(row)
     expect start + ems(drawing.between(row, ">", "<")) * font_size <= sheet_width
   }
 }
@@ -56,7 +56,7 @@ fn expect_inside_frame(words: Str) {
   ] {
     expect drawing.words_of(page, class).replace(" ", "").starts_with(words.replace(" ", ""))
     for row in drawing.elements(page, class) {
-      start = drawing.float(drawing.between(row, " x='", "'"))
+      start = drawing.x_of(row)
       shown = drawing.unescaped(drawing.between(row, ">", "<"))
       expect start + fonts.ems(font, shown) * font_size < x + across - 1.0
     }

@@ -12,19 +12,22 @@ pub const branch: Str = embed "../examples/branch.deed"
 
 pub const elm_court: Str = embed "../examples/elm-court.deed"
 
+// A lot of 100 ft by 100 ft. It has no final line break, so a test can lengthen its last call.
+pub const square = "N 0 0 0 E 100\nN 90 0 0 E 100\nS 0 0 0 E 100\nN 90 0 0 W 100"
+
 // This lot begins on its front line, 20 ft from the southeast corner.
 pub const front_lot = "N 90 0 0 W 380\nN 0 0 0 E 100\nN 90 0 0 E 400\nS 0 0 0 E 100\nN 90 0 0 W 20"
 
-pub type Side = Distance where it <= 1_000_000
+pub type SideLength = Distance where it <= 1_000_000
 
 // Calls that go anywhere at all. They may cross, retrace, or differ in size a trillion times.
-pub type Steps = List<(Bearing, Side)> where it.size > 0
+pub type Steps = List<(Bearing, SideLength)> where it.size > 0
 
 pub fn line(way: Bearing, distance: Distance) -> Call { :line(Course { bearing: way, distance }) }
 
 pub fn course_of(call: Call) -> Course { call.course() else panic("it has no chord") }
 
-pub fn calls_of(steps: [(Bearing, Side)]) -> List<Call> {
+pub fn calls_of(steps: [(Bearing, SideLength)]) -> List<Call> {
   steps.map(((way, distance)) => line(way, distance))
 }
 

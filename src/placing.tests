@@ -3,7 +3,7 @@
 import vectors { vec2 }
 import ./bearing { Bearing }
 import ./deed { Basis, Call, Deed, Length }
-import ./drawing { Written }
+import ./drawing { Written, across, overlap, reach }
 import ./parcels { Steps }
 import ./sheet { Spot }
 
@@ -15,25 +15,11 @@ fn labels_of(calls: [Call], north: Bearing) -> List<Written> {
 
 fn middle(label: Written) -> Spot { drawing.middle_of(label.run) }
 fn end(label: Written) -> Spot { label.run[label.run.size - 1] }
-fn across(way: Spot) -> Spot { vec2(-way.y, way.x) }
-
-// Returns how far a label reaches from its center in one direction.
-fn reach(label: Written, way: Spot) -> F64 {
-  label.along.dot(way).abs() * label.half.x + label.along.cross(way).abs() * label.half.y
-}
 
 // Returns how far a spot is outside a label, or below zero for one that's inside.
 fn outside(label: Written, spot: Spot) -> F64 {
   offset = spot - label.center
   max(label.along.dot(offset).abs() - label.half.x, label.along.cross(offset).abs() - label.half.y)
-}
-
-// Two convex shapes are apart if their shadows are, along a side of one or the other. The layout
-// looks at points a pixel apart, so up to a pixel doesn't count.
-fn overlap(a: Written, b: Written) -> Bool {
-  [a.along, across(a.along), b.along, across(b.along)].all(way => {
-    (a.center - b.center).dot(way).abs() < reach(a, way) + reach(b, way) - 1.0
-  })
 }
 
 fn is_struck(label: Written, from: Spot, to: Spot) -> Bool {

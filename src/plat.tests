@@ -1,34 +1,35 @@
 // These tests read the finished SVG, since that's what the examiner sees.
 import ./bearing { Bearing }
 import ./deed { Basis, Call }
-import ./drawing { between, drawn, elements, float, label_center, label_degrees, spots }
+import ./drawing { between, drawn, elements, float, label_center, label_degrees, spots, x_of, y_of }
 import ./model
-import ./parcels { Side, Steps }
+import ./parcels { SideLength, Steps }
 import ./sheet { Spot }
 
-const square = "N 20 0 0 E 50\nS 70 0 0 E 50\nS 20 0 0 W 50\nN 70 0 0 W 50"
+const tilted_lot = "N 20 0 0 E 50\nS 70 0 0 E 50\nS 20 0 0 W 50\nN 70 0 0 W 50"
 
-fn deed_of(first: (Bearing, Side), rest: [(Bearing, Side)], north: Bearing) -> Deed {
+fn deed_of(first: (Bearing, SideLength), rest: [(Bearing, SideLength)], north: Bearing) -> Deed {
   calls = ([first][..] + rest).map(((way, distance)) => parcels.line(way, distance))
   Deed { calls, basis: Basis { north } }
 }
 
 test "a parcel that closes has no gap" {
-  page = drawn(deed.read(square))
+  page = drawn(deed.read(tilted_lot))
   expect spots(page, "boundary").size == 5
   expect elements(page, "gap").is_empty() and elements(page, "gap-ring").is_empty()
   expect elements(page, "warning").is_empty()
 }
 
 test "the smallest gap is drawn and printed" {
-  page = drawn(deed.read("{square}{each(".000001", "\nN 0 0 0 E 2\nS 0 0 1 E 1\nS 0 0 1 W 1")}"))
+  page =
+    drawn(deed.read("{tilted_lot}{each(".000001", "\nN 0 0 0 E 2\nS 0 0 1 E 1\nS 0 0 1 W 1")}"))
   expect elements(page, "gap").size == 1 and elements(page, "gap-ring").size == 1
   expect not elements(page, "warning").is_empty()
 }
 
 test "a gap joins the two ends of the boundary" (
-  first: (Bearing, Side),
-  rest: List<(Bearing, Side)>,
+  first: (Bearing, SideLength),
+  rest: List<(Bearing, SideLength)>,
   north: Bearing,
 ) {
   description = deed_of(first, rest, north)
@@ -59,7 +60,12 @@ test "an irregular parcel's gap is drawn and printed" (seed: Int, north: Bearing
   expect_gap_is_shown(Deed { calls, basis: Basis { north } })
 }
 
-test "one second or one millionth shows as a gap" (start: Bearing, a: Side, b: Side, at: u8) {
+test "one second or one millionth shows as a gap" (
+  start: Bearing,
+  a: SideLength,
+  b: SideLength,
+  at: u8,
+) {
   var calls = List.filled_by(4, i => {
     parcels.line(bearing.turned(start, i * 324_000), if i % 2 == 0 { a } else { b })
   })
@@ -78,7 +84,7 @@ test "one second or one millionth shows as a gap" (start: Bearing, a: Side, b: S
 }
 
 test "the style sheet makes a gap's marks red" {
-  page = drawn(deed.read("{square}.01"))
+  page = drawn(deed.read("{tilted_lot}.01"))
   (class, paint) = each(("gap", "stroke"), ("gap-ring", "stroke"), ("warning", "fill"))
   rules =
     page.lines().filter(line => line.starts_with(".{class} ") or line.starts_with(".{class},"))
@@ -86,21 +92,21 @@ test "the style sheet makes a gap's marks red" {
 }
 
 test "a title can't add markup" {
-  page = drawn(deed.read("title: <script>&\u{1}\n{square}"))
+  page = drawn(deed.read("title: <script>&\u{1}\n{tilted_lot}"))
   expect page.contains("<title>&lt;script&gt;&amp;\u{fffd}</title>")
     and not page.contains("<script")
 }
 
 test "a long title doesn't push the findings off the sheet" {
-  page = drawn(deed.read("title: {"Lot 4 ".repeat(300)}\n{square}"))
-  height = float(between(page, `height="`, `"`))
-  expect elements(page, "finding").all(line => float(between(line, " y='", "'")) < height - border)
+  page = drawn(deed.read("title: {"Lot 4 ".repeat(300)}\n{tilted_lot}"))
+  height = drawing.height_of(page)
+  expect elements(page, "finding").all(line => y_of(line) < height - border)
 }
 
 test "a title with a long number isn't cut off at the sheet's edge" {
   // A digit is half an em wide, so this is 304 pixels, and the sheet ends after 270.
   number = "20190001234567890012345678900001"
-  page = drawn(deed.read("title: Instrument {number}\n{square}"))
+  page = drawn(deed.read("title: Instrument {number}\n{tilted_lot}"))
   expect not elements(page, "title").any(row => row.contains(number))
   expect drawing.words_of(page, "title").replace(" ", "") == "Instrument{number}"
 }
@@ -121,13 +127,13 @@ test "the north arrow and a call due north both point along the basis" (north: B
 }
 
 test "without a basis the arrow points up, and true north isn't shown" {
-  page = drawn(deed.read(square))
+  page = drawn(deed.read(tilted_lot))
   arrow = spots(page, "north-arrow")
   expect way(arrow[0], arrow[1]) == vec2(0.0, -1.0)
   expect elements(page, "true-north").is_empty()
 }
 
-test "the scale bar measures a call" (call: (Bearing, Side)) {
+test "the scale bar measures a call" (call: (Bearing, SideLength)) {
   page = drawn(deed_of(call, [], 0))
   (bar, line) = (spots(page, "scale-bar"), spots(page, "boundary"))
   stated = float(between(elements(page, "scale")[0], ">", " ft").replace(",", ""))
@@ -203,7 +209,7 @@ fn expect_one_label_for_each_call(description: Deed) {
       listed.push(["L{i + 1}", words[0], words[1]])
     } else {
       expect drawing.label_words(written[i]) == words
-      expect float(between(written[i], "font-size='", "'")) >= 8.0
+      expect drawing.font_size_of(written[i]) >= 8.0
     }
 
     degrees = label_degrees(written[i])
@@ -217,8 +223,8 @@ fn expect_one_label_for_each_call(description: Deed) {
 }
 
 test "each call has one upright label along its line" (
-  first: (Bearing, Side),
-  rest: List<(Bearing, Side)>,
+  first: (Bearing, SideLength),
+  rest: List<(Bearing, SideLength)>,
   north: Bearing,
 ) {
   expect_one_label_for_each_call(deed_of(first, rest, north))
@@ -238,7 +244,8 @@ test "the farm and the branch list their creeks" {
 }
 
 test "a plat whose full labels all fit has no table, and its sheet doesn't grow" {
-  page = drawn(deed.read(each(square, "N 0 0 0 E 30\nN 90 0 0 E 40", "{square}\nN 0 0 0 E 1")))
+  page =
+    drawn(deed.read(each(tilted_lot, "N 0 0 0 E 30\nN 90 0 0 E 40", "{tilted_lot}\nN 0 0 0 E 1")))
   expect not page.contains("table") and not page.contains(">L")
   expect between(page, `viewBox="`, `"`) == "0 0 1140 850" and elements(page, "frame").size == 1
 }
@@ -246,11 +253,11 @@ test "a plat whose full labels all fit has no table, and its sheet doesn't grow"
 test "the line table is below the map and the panel, and the sheet grows to hold it" {
   title = "Lot 4 ".repeat(each(1, 300))
   page = drawn(Deed { title, calls: parcels.creek(1, each(45, 600)) })
-  height = float(between(page, `height="`, `"`))
-  heading = float(between(elements(page, "table-heading")[0], " y='", "'"))
+  height = drawing.height_of(page)
+  heading = y_of(elements(page, "table-heading")[0])
   expect heading - 15.0 > 836.0
   for class in ["title", "finding", "warning", "caption"] {
-    expect elements(page, class).all(row => float(between(row, " y='", "'")) < heading - 30.0)
+    expect elements(page, class).all(row => y_of(row) < heading - 30.0)
   }
 
   expect drawing.table_rows(page).all(row => heading < row[0].start.y < height - border - 12.0)
@@ -269,7 +276,7 @@ test "a label stays upright where the basis turns its line to vertical" {
 }
 
 test "labels go outside a parcel, whichever way it's walked" {
-  page = drawn(deed.read(each(square, square.lines().reversed().join("\n"))))
+  page = drawn(deed.read(each(tilted_lot, tilted_lot.lines().reversed().join("\n"))))
   boundary = spots(page, "boundary")
   for i, element in elements(page, "label") {
     middle = boundary[i].mix(boundary[i + 1], 0.5)
@@ -279,20 +286,20 @@ test "labels go outside a parcel, whichever way it's walked" {
 }
 
 test "the point of beginning is named, and an arrowhead shows the way from it" (
-  call: (Bearing, Side),
+  call: (Bearing, SideLength),
 ) {
   page = drawn(deed_of(call, [], 0))
   (line, head) = (spots(page, "boundary"), spots(page, "direction"))
   expect way(head[0].mix(head[2], 0.5), head[1]).dot(way(line[0], line[1])) > 0.99
 
   [tag] = elements(page, "beginning-tag") else panic("expected one tag")
-  at = vec2(float(between(tag, " x='", "'")), float(between(tag, " y='", "'")))
+  at = vec2(x_of(tag), y_of(tag))
   expect (at - line[0]).length() < 45.0
 }
 
 test "a short gap is enlarged, turned as it is on the map" (north: Bearing) {
   // The last call overshoots, so the gap leads straight back along it.
-  page = drawn(deed.read("basis: {bearing.text(north)}\n{square}.01"))
+  page = drawn(deed.read("basis: {bearing.text(north)}\n{tilted_lot}.01"))
   boundary = spots(page, "boundary")
   (first, last) = (spots(page, "detail-first"), spots(page, "detail-last"))
   expect spots(page, "detail-gap") == [last[1], first[0]]
@@ -303,7 +310,7 @@ test "a short gap is enlarged, turned as it is on the map" (north: Bearing) {
 }
 
 test "a gap that's plain on the map isn't enlarged" {
-  expect elements(drawn(deed.read("{square}\nN 0 0 0 E 20")), "detail-gap").is_empty()
+  expect elements(drawn(deed.read("{tilted_lot}\nN 0 0 0 E 20")), "detail-gap").is_empty()
 }
 
 test "every curve that disagrees is named on the plat, in red and on the sheet" (seed: Int) {
@@ -325,8 +332,8 @@ test "every curve that disagrees is named on the plat, in red and on the sheet" 
     }
   }
 
-  height = float(between(page, `height="`, `"`))
-  expect elements(page, "warning").all(line => float(between(line, " y='", "'")) < height - border)
+  height = drawing.height_of(page)
+  expect elements(page, "warning").all(line => y_of(line) < height - border)
 }
 
 test "a gap that may be zero is ringed and printed in red, and isn't enlarged" {

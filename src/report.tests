@@ -1,7 +1,7 @@
 import ./bearing { Bearing }
 import ./grid
 import ./model
-import ./parcels
+import ./parcels { square }
 
 fn finding(heading: Str, source: Str) -> Text {
   description = deed.read(source)
@@ -86,14 +86,13 @@ test "an irregular parcel's printed figures are the model's, rounded" (seed: Int
 }
 
 test "an area that's spoiled at a corner comes with a warning" {
-  lot = "N 0 0 0 E 100\nN 90 0 0 E 100\nS 0 0 0 E 100\nN 90 0 0 W 100"
   calls = each(
     // A figure eight, whose lines cross at a corner.
-    "{lot}\nN 90 0 0 W 50\nS 0 0 0 E 50\nN 90 0 0 E 50\nN 0 0 0 E 50",
+    "{square}\nN 90 0 0 W 50\nS 0 0 0 E 50\nN 90 0 0 E 50\nN 0 0 0 E 50",
     // The same calls, copied twice.
-    "{lot}\n{lot}",
+    "{square}\n{square}",
     // An excepted lot that's walked the same way as the tract, and so is added to it.
-    "{lot}\nN 45 0 0 E 20\nN 0 0 0 E 9\nN 90 0 0 E 9\nS 0 0 0 E 9\nN 90 0 0 W 9\nS 45 0 0 W 20",
+    "{square}\nN 45 0 0 E 20\nN 0 0 0 E 9\nN 90 0 0 E 9\nS 0 0 0 E 9\nN 90 0 0 W 9\nS 45 0 0 W 20",
   )
   expect finding("Area", calls).contains("; unreliable, since ")
 }
@@ -123,9 +122,8 @@ test "a boundary that only meets itself at corners is warned of just when its ar
 }
 
 test "an excepted lot that's walked against the tract is subtracted, with no warning" {
-  tract = "N 0 0 0 E 100\nN 90 0 0 E 100\nS 0 0 0 E 100\nN 90 0 0 W 100"
   excepted = "N 90 0 0 E 9\nN 0 0 0 E 9\nN 90 0 0 W 9\nS 0 0 0 E 9"
-  expect finding("Area", "{tract}\nN 45 0 0 E 20\n{excepted}\nS 45 0 0 W 20")
+  expect finding("Area", "{square}\nN 45 0 0 E 20\n{excepted}\nS 45 0 0 W 20")
     == "9,919.00 sq ft (0.2277 acres)"
 }
 

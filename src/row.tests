@@ -1,7 +1,5 @@
 import ./model
-import ./parcels
-
-const square = "N 0 0 0 E 100\nN 90 0 0 E 100\nS 0 0 0 E 100\nN 90 0 0 W 100"
+import ./parcels { square }
 
 // Reads a row back as a spreadsheet would.
 fn cells_of(description: Deed) -> List<Text> {

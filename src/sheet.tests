@@ -1,7 +1,5 @@
-import ./deed { Call, Deed, Distance }
-import ./parcels
-
-type Side = Distance where it <= 1_000_000
+import ./deed { Call, Deed }
+import ./parcels { SideLength }
 
 fn view_of(calls: [Call], north: Bearing) -> View { View.fit(traverse.walk(Deed { calls }), north) }
 
@@ -13,11 +11,11 @@ test "a basis east of true north turns the parcel clockwise" {
 }
 
 test "each call is drawn to scale along its heading, inside the map" (
-  steps: List<(Bearing, Side)>,
+  steps: List<(Bearing, SideLength)>,
   north: Bearing,
 ) {
   if steps.is_empty() { return }
-  calls = steps.map(((way, distance)) => parcels.line(way, distance))
+  calls = parcels.calls_of(steps)
   view = view_of(calls, north)
   for i, call in calls {
     step = view.heading(parcels.course_of(call).bearing)

@@ -1,8 +1,6 @@
-import ./deed { Course, Distance }
+import ./deed { Course }
 import ./model
-import ./parcels { Steps }
-
-type Side = Distance where it <= 100_000
+import ./parcels { SideLength, Steps }
 
 fn walk_text(source: Str) -> Traverse { walk(deed.read(source)) }
 
@@ -16,7 +14,14 @@ test "each quadrant leads the right way" {
   expect (walk_text(call).corners[1] - vec2(east, north)).length() < 1e-7
 }
 
-test "a rectangle closes, and has its area either way round" (start: Bearing, a: Side, b: Side) {
+// Floats can hold a rectangle's area to four places only if its sides are this short.
+type ShortLength = SideLength where it <= 100_000
+
+test "a rectangle closes, and has its area either way round" (
+  start: Bearing,
+  a: ShortLength,
+  b: ShortLength,
+) {
   turn = each(bearing.quarter_turn, -bearing.quarter_turn)
   calls = List.filled_by(4, i => {
     parcels.line(bearing.turned(start, i * turn), if i % 2 == 0 { a } else { b })
