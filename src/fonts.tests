@@ -94,8 +94,12 @@ pub const sans: List<(Int, Text)> = [
   (110, "₧"),
 ]
 
+// Neither font has this. Whichever font does makes it one em wide.
+pub const ideograph: Char = '地'
+
 pub fn ems(font: [(Int, Text)], words: Str) -> F64 {
   hundredths = words.char_list().sum(glyph => {
+    if glyph == ideograph { return 100 }
     font.first_where(((_, glyphs)) => glyphs.contains("{glyph}"))?.0 else panic("it's in the font")
   })
 
