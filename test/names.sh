@@ -19,6 +19,15 @@ try() {
   fi
 }
 
+# The notes are kept, and the run says why, unless its standard error has been sent to them.
+expect_refused() {
+  try notes "$1" 2 notes
+  case $1 in
+    *' 2'[\<\>]*) ;;
+    *) grep -q overwrite err || { echo "plat $1: expected a message, but got: $(cat err)"; exit 1; } ;;
+  esac
+}
+
 mkdir -p sub dev/fd
 touch sub/file
 odd=$(printf 'caf\351')
@@ -35,21 +44,24 @@ ln -s dev/stdout lookalike
 
 for name in sub/file link chain sub/back absolute folder/file folder/back to-odd dev/stdout dev/fd/1 lookalike; do
   for opened in '' '>> sub/file' '1< sub/file' '1<> sub/file' '2>> sub/file' '2< sub/file' '2<> sub/file'; do
-    try notes "a.deed $name $opened" 2 notes
-    try notes "--row a.deed $name $opened" 2 notes
+    expect_refused "a.deed $name $opened"
+    expect_refused "--row a.deed $name $opened"
     try old.svg "a.deed $name $opened" 0 plat.svg
     try /dev/null "a.deed $name $opened" 0 plat.svg
   done
 
-  # Not even a complaint is added to it.
-  try notes "a.deed $name >> sub/file 2>&1" 2 notes
+  # A description isn't replaced by its own plat.
+  try a.deed "- $name < sub/file" 2 a.deed
+
+  # Not even a complaint is added to a file that's kept.
+  expect_refused "a.deed $name >> sub/file 2>&1"
   try notes "notes $name 2>> sub/file" 1 notes
 done
 test -L link && test -L chain
 
 # Nor is any other descriptor a standard stream.
-try notes 'a.deed /dev/stdin < sub/file >> sub/file' 2 notes
-try notes 'a.deed /dev/fd/3 3>> sub/file >> sub/file' 2 notes
+expect_refused 'a.deed /dev/stdin < sub/file >> sub/file'
+expect_refused 'a.deed /dev/fd/3 3>> sub/file >> sub/file'
 
 # A stream takes the plat wherever it goes, by any name.
 cat notes plat.svg > both

@@ -1,5 +1,6 @@
 #!/bin/sh
 # Tests the output and exit codes of the built program, $PROGRAM. It runs in an empty folder.
+# Which files are replaced, and under which names, is left to names.sh.
 set -eu
 
 # Runs a command, saves what it prints in the files out and err, and checks its exit code.
@@ -22,10 +23,6 @@ printf 'N 0 0 0 E 30\nN 90 0 0 E 40\n' > open.deed
 expect_exit 0 "$PROGRAM" open.deed open.svg
 expect_text out 'Misclosure: 50.00 ft'
 expect_text open.svg "class='gap'"
-
-ln -s open.deed link.svg
-expect_exit 2 "$PROGRAM" - link.svg < open.deed
-expect_text open.deed 'N 0 0 0 E 30'
 
 expect_exit 2 "$PROGRAM" missing open.svg
 expect_text err 'no such file or folder'
@@ -50,22 +47,6 @@ expect_exit 0 "$PROGRAM" open.deed out
 cmp out open.svg
 expect_text err 'Misclosure: 50.00 ft'
 
-# A stream that's added to a log still takes a plat, and the log keeps what it had.
-echo notes > notes
-cp notes log
-"$PROGRAM" open.deed /dev/stdout >> log 2> err
-"$PROGRAM" open.deed stdout.svg >> log 2> err
-"$PROGRAM" open.deed /dev/stderr > out 2>> log
-cat notes open.svg open.svg open.svg | cmp - log
-
-# Under its own name, that log would be replaced.
-cp notes log
-expect_exit 2 sh -c '"$PROGRAM" open.deed log >> log'
-expect_text err overwrite
-cmp log notes
-expect_exit 2 sh -c '"$PROGRAM" open.deed log 2>> log'
-expect_text log notes
-
 expect_exit 0 "$PROGRAM" open.deed /dev/null
 expect_text out 'Misclosure: 50.00 ft'
 
@@ -79,19 +60,6 @@ cmp row.svg open.svg
 expect_exit 0 "$PROGRAM" --row open.deed /dev/stdout
 cmp out open.svg
 cmp err row
-
-# A link doesn't get a plat past the overwrite rule, though the shell has opened the same file.
-mkdir sync
-cp row sync/rows.tsv
-ln -s sync/rows.tsv rows.tsv
-expect_exit 2 sh -c '"$PROGRAM" --row open.deed rows.tsv >> rows.tsv'
-expect_text err overwrite
-cmp sync/rows.tsv row
-
-cp notes notes.txt
-ln -s notes.txt notes.svg
-expect_exit 2 sh -c '"$PROGRAM" open.deed notes.svg 1< notes.txt'
-cmp notes.txt notes
 
 # A row or a report that standard error can't take is a failure, though the plat is saved.
 for option in --row ''; do
@@ -118,6 +86,7 @@ expect_exit 101 sh -c '"$PROGRAM" open.deed /dev/stderr > /dev/full'
 expect_text err '</svg>'
 
 # A run that fails for another reason keeps its own code.
+echo notes > notes
 expect_exit 1 sh -c '"$PROGRAM" --row notes /dev/stdout 2> /dev/full'
 expect_exit 2 sh -c '"$PROGRAM" --row missing /dev/stdout 2> /dev/full'
 expect_exit 2 sh -c '"$PROGRAM" --row open.deed notes 2> /dev/full'
