@@ -42,6 +42,15 @@ test "a bad description exits with 1, and a missing one with 2" with scenarios {
   })
 }
 
+test "a second unit exits with 1, even if it's the same" with scenarios {
+  input = "unit: rods\nN 0-00-00 E 100\nS 60-00-00 E 100\nS 60-00-00 W 100\nunit: rods\n"
+  with_tool(() => {
+    expect run_command("- units.svg", input: input)
+      == CommandResult { exit_code: 1, stderr: "plat: line 5: an earlier line already gave this\n" }
+    expect read_file("units.svg") is none
+  })
+}
+
 test "a curve that can't exist exits with 1, and says why" with scenarios {
   (input, line, word) = each(
     ("N 0 0 0 E 100\ncurve right, radius 50, chord N 90 0 0 E 100.01\n", "line 2", "diameter"),

@@ -8,9 +8,87 @@ import ./parcels { square }
 fn expect_reported(source: Str, stdout: Str) {
   with_tool(() => {
     write_file("a.deed", source)
-    expect run_command("a.deed a.svg") == CommandResult { stdout }
+    expect run_command("{each("a.deed", "-")} a.svg", input: source) == CommandResult { stdout }
     expect read_file("a.svg") == drawing.drawn(deed.read(source))
   })
+}
+
+test "a description may mix its spellings, and have a byte-order mark and CR LF" with scenarios {
+  source = """
+    \u{feff}# Book 7, page 112
+    unit: links
+    basis: N 2 15 0 E
+
+    N 12°30'00" E 1e3
+    # to a white oak
+    S 79-45-00 E +750.5
+    S 12 0 0 W 1130.25
+    N 69 49 30 W 767
+
+    """
+  stdout = """
+    Basis of bearings: N 02°15'00" E true is the deed's north
+    Perimeter: 3,647.75 lk in 4 calls
+    Misclosure: 1.73 lk (1 in 2,111); S 01°00'21" W back to the beginning
+    Area: 803,194.86 sq lk (8.0319 acres); assumes a straight line across the gap
+
+    """
+  expect_reported(source.replace("\n", "\r\n"), stdout)
+}
+
+test "a gap that's too small to measure is still above zero" with scenarios {
+  source = """
+    N 0-00-00 E 5280
+    N 90-00-00 E 5280
+    S 0-00-00 E 5280
+    N 90-00-00 W 5280.000001
+    """
+  stdout = """
+    Basis of bearings: none stated
+    Perimeter: 21,120.000001 ft in 4 calls
+    Misclosure: above zero, but less than 1 in 1,000,000,000
+    Area: 27,878,400.00 sq ft (640.0000 acres); assumes a straight line across the gap
+
+    """
+  expect_reported(source, stdout)
+}
+
+test "calls that are given twice make the area unreliable" with scenarios {
+  source = """
+    N 0-00-00 E 330
+    N 90-00-00 E 132
+    S 0-00-00 E 330
+    N 90-00-00 W 132
+    N 0-00-00 E 330
+    N 90-00-00 E 132
+    S 0-00-00 E 330
+    N 90-00-00 W 132
+    """
+  stdout = """
+    Basis of bearings: none stated
+    Perimeter: 1,848.00 ft in 8 calls
+    Misclosure: none; the calls close exactly
+    Area: 87,120.00 sq ft (2.0000 acres); unreliable, since the calls go around some land twice or backward
+
+    """
+  expect_reported(source, stdout)
+}
+
+test "a slight overshoot is only a misclosure" with scenarios {
+  source = """
+    N 0-00-00 E 200
+    N 90-00-00 E 150
+    S 0-00-00 E 199.95
+    N 90-00-00 W 150.12
+    """
+  stdout = """
+    Basis of bearings: none stated
+    Perimeter: 700.07 ft in 4 calls
+    Misclosure: 0.13 ft (1 in 5,385); S 67°22'48" E back to the beginning
+    Area: 29,992.50 sq ft (0.6885 acres); assumes a straight line across the gap
+
+    """
+  expect_reported(source, stdout)
 }
 
 test "a lot that begins near a corner is reported as usual" with scenarios {

@@ -86,6 +86,29 @@ test "a row of curves can close exactly" with scenarios {
   expect_row(source, "Well lot\t2\trods\t314.16\t0.00\t49.0874\tcloses exactly")
 }
 
+test "a row shows a small gap, and ends with a curve check" with scenarios {
+  source = """
+    title: Lot 12
+    N 0-00-00 E 200
+    curve right, radius 50, arc 70, chord N 90-00-00 E 60
+    S 0-00-00 E 200
+    N 90-00-00 W 59.997
+    """
+  check = "Curve check: call 2 has a chord of 60.00 ft, but its radius and arc give 64.42 ft"
+  expect_row(source, "Lot 12\t4\tfeet\t529.997\t0.0030\t0.2849\t{assumes}; {check}")
+}
+
+test "a row says when the line across the gap crosses a call" with scenarios {
+  source = """
+    title: Tract 2
+    N 90-00-00 E 400
+    N 30-00-00 W 600
+    N 90-00-00 E 500
+    """
+  doubt = "unreliable, since that line crosses call 2"
+  expect_row(source, "Tract 2\t3\tfeet\t1500.00\t793.73\t0.5964\t{assumes}; {doubt}")
+}
+
 const triangle = "N 0 0 0 E 100\nS 60 0 0 E 100\nS 60 0 0 W 100\n"
 const forty = "N 0 0 0 E 1320\nN 90 0 0 E 1320\nS 0 0 0 E 1320\nN 90 0 0 W 1320\n"
 
