@@ -6,5 +6,6 @@ limits src/main.stet
   may read anything
   // Check warns that it can't trace the name that $2's links lead to. That's still the same file.
   may edit $2
-  only src/main, src/links may use files
+  only src/target may use files except files.read
+  only src/main, src/target, src/links may use files.read
   only src/links may use system.any_path, system.Path.parent
