@@ -3,13 +3,13 @@ import vectors { vec2 }
 import ./deed { Deed }
 import ./label { Form, Style }
 import ./plat
-import ./report
+import ./report { Report }
 import ./sheet { Spot }
 import ./traverse
 
 pub fn drawn(description: Deed) -> Text {
   walked = traverse.walk(description)
-  plat.draw(description, walked, report.findings(description, walked))
+  plat.draw(description, walked, Report.of(description, walked).findings())
 }
 
 // Each element is on a line of its own.

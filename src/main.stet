@@ -9,7 +9,7 @@ import unix { Stderr }
 import ./deed
 import ./outlet { Outlet }
 import ./plat
-import ./report { Finding }
+import ./report { Finding, Report }
 import ./row
 import ./target { SaveFailure }
 import ./traverse
@@ -34,11 +34,12 @@ fn run(options: Options) {
   claim if succeeds {
     any deed.read(_) returned description {
       walked = traverse.walk(description)
-      findings = report.findings(description, walked)
+      reported = Report.of(description, walked)
+      findings = reported.findings()
       stated = if options.row {
-        row.line(description, walked, findings)
+        row.line(description, walked, reported)
       } else {
-        "Misclosure: {printf.replace_control_chars(findings[2].text())}"
+        printf.replace_control_chars(reported.misclosure.line())
       }
 
       any target.save(_, page) returned _ { page == plat.draw(description, walked, findings) }
@@ -63,11 +64,12 @@ fn run(options: Options) {
   description = deed.read(source) catch e { fail ReadFailure.invalid("{e}") }
 
   walked = traverse.walk(description)
-  findings = report.findings(description, walked)
+  reported = Report.of(description, walked)
+  findings = reported.findings()
 
   out = target.save(options.svg.path(), plat.draw(description, walked, findings))
   if options.row {
-    out.print(row.line(description, walked, findings))
+    out.print(row.line(description, walked, reported))
   } else {
     print_findings(findings, out)
   }
@@ -76,15 +78,13 @@ fn run(options: Options) {
 fn print_findings(findings: [Finding], out: Outlet) {
   claim if succeeds {
     every finding in findings {
-      stated = "{finding.heading}: {printf.replace_control_chars(finding.text())}"
+      stated = printf.replace_control_chars(finding.line())
       any Console.print(line) returned _ { line == stated }
         or any Stderr.write(bytes) returned :done { bytes == "{stated}\n".bytes }
     }
   }
 
-  for finding in findings {
-    out.print("{finding.heading}: {printf.replace_control_chars(finding.text())}")
-  }
+  for finding in findings { out.print(printf.replace_control_chars(finding.line())) }
 }
 
 fn main() -> u8 {

@@ -49,7 +49,7 @@ fn expect_gap_is_shown(description: Deed) {
   expect elements(page, "corner").any(corner => drawing.circle_center(corner) == end)
 
   // The plat says in red just what the report says.
-  reported = report.findings(description, traverse.walk(description))[2]
+  reported = report.report_of(description).misclosure
   expect reported.heading == "Misclosure" and not reported.text().contains("none")
   expect drawing.words_of(page, "warning").starts_with(reported.clauses.join(" "))
 }

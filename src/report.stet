@@ -10,33 +10,71 @@ pub data Finding { heading: Text, clauses: List<Text>, is_warning: Bool = false 
 
 pub fn Finding.text(self) -> Text { @clauses.join("; ") }
 
-pub fn findings(description: Deed, walked: Traverse) -> List<Finding> {
-  claim result.size >= 4 and result[2].heading == "Misclosure" and result[3].heading == "Area"
+// Returns the finding as it's printed, and as a row quotes it.
+pub fn Finding.line(self) -> Text {
+  claim result.bytes == @heading.bytes + ": ".bytes + @text().bytes
+
+  "{@heading}: {@text()}"
+}
+
+// `caveats` say what the figures assume, and why they're unreliable if they are.
+pub data Area { figures: Text, caveats: List<Text>, is_unreliable: Bool }
+
+pub fn Area.finding(self) -> Finding {
+  claim result.heading == "Area" and result.is_warning == @is_unreliable
+  claim result.clauses == [@figures] + @caveats
+
+  var clauses: List<Text> = [@figures]
+  clauses.extend(@caveats)
+  Finding { heading: "Area", clauses, is_warning: @is_unreliable }
+}
+
+pub data Report {
+  basis: Finding,
+  perimeter: Finding,
+  misclosure: Finding,
+  area: Area,
+  curve_checks: List<Finding>,
+}
+
+pub fn Report.of(description: Deed, walked: Traverse) -> Report {
+  claim result.misclosure.heading == "Misclosure"
+  claim states(result.misclosure.text(), walked.misclosure, description.unit)
 
   // A gap is always stated, as a warning, and the area says that it depends on closing it.
   claim if walked.misclosure is not :zero {
-    result[2].is_warning and result[3].clauses.has("assumes a straight line across the gap")
+    result.misclosure.is_warning
+      and result.area.caveats.has("assumes a straight line across the gap")
   }
 
-  claim states(result[2].text(), walked.misclosure, description.unit)
-
-  // The rest are the curve checks.
-  claim are_checks_of(result[4..], description.calls, description.unit)
+  claim are_checks_of(result.curve_checks, description.calls, description.unit)
 
   unit = description.unit
   perimeter = description.perimeter()
   calls = description.calls.size.with_noun("call", "calls")
-  about_parcel: List<Finding> = [
-    Finding { heading: "Basis of bearings", clauses: basis_clauses(description.basis) },
-    Finding { heading: "Perimeter", clauses: ["{unit.length_text(perimeter)} in {calls}"] },
-    Finding {
+  Report {
+    basis: Finding { heading: "Basis of bearings", clauses: basis_clauses(description.basis) },
+    perimeter: Finding {
+      heading: "Perimeter",
+      clauses: ["{unit.length_text(perimeter)} in {calls}"],
+    },
+    misclosure: Finding {
       heading: "Misclosure",
       clauses: misclosure_clauses(walked.misclosure, deed.to_float(perimeter), unit),
       is_warning: walked.misclosure is not :zero,
     },
-    area_finding(walked, unit),
-  ]
-  about_parcel + curve_checks(description)
+    area: area_of(walked, unit),
+    curve_checks: curve_checks(description),
+  }
+}
+
+// Returns the findings in the order that they're shown.
+pub fn Report.findings(self) -> List<Finding> {
+  claim result == [@basis, @perimeter, @misclosure, @area.finding()] + @curve_checks
+
+  var shown: List<Finding> = [@basis, @perimeter, @misclosure, @area.finding()]
+  shown.extend(@curve_checks)
+  shown
 }
 
 // Whether there's one warning for each curve that disagrees, in order, and no other.
@@ -132,15 +170,19 @@ pub fn land_digits(area: F64, unit: Unit) -> Text {
   (area / unit.squares_per_land_unit).to_fixed(4)
 }
 
-fn area_finding(walked: Traverse, unit: Unit) -> Finding {
+fn area_of(walked: Traverse, unit: Unit) -> Area {
   squares = walked.area.to_fixed(2).with_commas()
   land = land_digits(walked.area, unit).with_commas()
-  var clauses: List<Text> = ["{squares} sq {unit.symbol} ({land} {unit.land_unit})"]
-  if walked.misclosure is not :zero { clauses.push("assumes a straight line across the gap") }
+  var caveats = List<Text>()
+  if walked.misclosure is not :zero { caveats.push("assumes a straight line across the gap") }
 
   doubt = doubt_about_area(walked)
-  if doubt is some(reason) { clauses.push("unreliable, since {reason}") }
-  Finding { heading: "Area", clauses, is_warning: doubt is not none }
+  if doubt is some(reason) { caveats.push("unreliable, since {reason}") }
+  Area {
+    figures: "{squares} sq {unit.symbol} ({land} {unit.land_unit})",
+    caveats,
+    is_unreliable: doubt is not none,
+  }
 }
 
 fn doubt_about_area(walked: Traverse) -> Text? {

@@ -3,9 +3,10 @@ import ./grid
 import ./model
 import ./parcels { square }
 
+pub fn report_of(description: Deed) -> Report { Report.of(description, traverse.walk(description)) }
+
 fn finding(heading: Str, source: Str) -> Text {
-  description = deed.read(source)
-  all = findings(description, traverse.walk(description))
+  all = report_of(deed.read(source)).findings()
   (all.first_where(found => found.heading == heading) else panic("no such heading")).text()
 }
 
@@ -64,16 +65,14 @@ test "an irregular parcel's printed figures are the model's, rounded" (seed: Int
   all = parcels.irregular(seed)
   description = Deed { calls: all[..all.size - each(0, 1)] }
   expected = model.survey(description.calls)
-  [_, perimeter, misclosure, area] = findings(description, traverse.walk(description)) else {
-    panic("expected four findings")
-  }
-
+  Report { perimeter, misclosure, area, curve_checks, .. } = report_of(description)
+  expect curve_checks.is_empty()
   expect (number(perimeter.text().cut(' ').0) - expected.perimeter).abs() < 1e-6
 
-  [squares, "sq", "ft", acres, "acres)"] = area.clauses[0].words().list() else panic("not an area")
+  [squares, "sq", "ft", acres, "acres)"] = area.figures.words().list() else panic("not an area")
   expect (number(squares) - expected.area).abs() < 0.00501
   expect (number(acres) - expected.area / 43_560.0).abs() < 0.0000501
-  expect area.clauses[1] == "assumes a straight line across the gap"
+  expect area.caveats.first() == "assumes a straight line across the gap"
 
   gap = expected.gap.length()
   if gap < expected.perimeter / 1e9 { return }  // A gap this faint has no figures.
@@ -100,7 +99,7 @@ test "an area that's spoiled at a corner comes with a warning" {
 fn area_of_legs(legs: [grid.Leg], north: Bearing) -> Finding {
   // Without its last call, a boundary is the same but for a gap.
   calls = grid.calls_of(legs[..legs.size - each(0, 1)], north)
-  findings(Deed { calls }, traverse.walk(Deed { calls }))[3]
+  report_of(Deed { calls }).area.finding()
 }
 
 test "an area with no warning is that of the land inside the boundary" (seed: Int, north: Bearing) {
@@ -142,7 +141,7 @@ test "each curve that disagrees has its own line after the area, in order" {
     N 0 0 0 E 5
     curve right, radius 5000, arc 2000.001, chord N 0 0 0 E 1900
     """)
-  lines = findings(description, traverse.walk(description))[4..].map(each => each.text())
+  lines = report_of(description).curve_checks.map(each => each.text())
   expect lines == [
     "call 1 has a chord of 60.0201 m, but its radius and arc give 60.00 m",
     "call 4 has a chord of 1,900.00 m, but its radius and arc give 1,986.694 m",
@@ -170,7 +169,7 @@ test "curves that only meet at corners are warned of just when their area is wro
 ) {
   legs = grid.by_single_squares(grid.wander(seed))
   calls = grid.bowed_calls_of(legs, each(way, 0, 162_000), each(7.1, 30, 1e6, 9e12))
-  area = findings(Deed { calls }, traverse.walk(Deed { calls }))[3]
+  area = report_of(Deed { calls }).area.finding()
   turns = grid.turns_around_squares(legs)
   expect area.is_warning == (turns.sum().abs() != turns.size)
   expect number(area.text().cut(' ').0) == F64(turns.sum().abs() * 100)

@@ -1,13 +1,13 @@
 // The report as one line for a spreadsheet.
 import ./deed { Deed }
-import ./report { Finding }
+import ./report { Finding, Report }
 import ./traverse { Misclosure, Traverse }
 
-pub fn line(description: Deed, walked: Traverse, findings: [Finding]) -> Text {
+pub fn line(description: Deed, walked: Traverse, reported: Report) -> Text {
   // Whatever the title, this is one line of seven fields.
   claim every byte in result.bytes { byte >= ' ' or byte == '\t' }
   claim result.bytes.parts('\t').size == 7
-  claim every i, field in fields(description, walked, findings) {
+  claim every i, field in fields(description, walked, reported) {
     plain = with_spaces_for_controls(field)
     result.bytes.parts('\t')[i]
       == if i == 0 and opens_formula_or_quote(plain.bytes) { "'{plain}".bytes } else { plain.bytes }
@@ -20,7 +20,7 @@ pub fn line(description: Deed, walked: Traverse, findings: [Finding]) -> Text {
     }
   }
 
-  var cells = fields(description, walked, findings).map(field => with_spaces_for_controls(field))
+  var cells = fields(description, walked, reported).map(field => with_spaces_for_controls(field))
   if needs_apostrophe(cells[0]) { cells[0] = "'{cells[0]}" }
   cells.join("\t")
 }
@@ -38,20 +38,20 @@ fn needs_apostrophe(title: Str) -> Bool {
   title[first] is '"' | '=' | '+' | '-' | '@'
 }
 
-fn fields(description: Deed, walked: Traverse, findings: [Finding]) -> [Text; 7] {
+fn fields(description: Deed, walked: Traverse, reported: Report) -> [Text; 7] {
   // The last field has what the area assumes, any doubt about it and each curve check.
-  claim every clause in findings[3].clauses[1..] { result[6].contains(clause) }
-  claim every check in findings[4..] { result[6].contains("{check.heading}: {check.text()}") }
+  claim every caveat in reported.area.caveats { result[6].contains(caveat) }
+  claim every check in reported.curve_checks { result[6].contains(check.line()) }
 
   perimeter = description.perimeter()
-  said = remarks(walked.misclosure, findings)
+  said = remarks(walked.misclosure, reported)
   proof join_has_each(said, "; ")
   [
     description.title else "",
     "{description.calls.size}",
     description.unit.name,
     deed.digits_like(perimeter, perimeter),
-    misclosure_field(walked.misclosure, findings[2]),
+    misclosure_field(walked.misclosure, reported.misclosure),
     report.land_digits(walked.area, description.unit),
     said.join("; "),
   ]
@@ -64,10 +64,10 @@ proof fn join_has_each(parts: [Text], separator: Str) {
 }
 
 // A gap is always printed, so one that two places would hide is shown as the report shows it.
-fn misclosure_field(misclosure: Misclosure, reported: Finding) -> Text {
+fn misclosure_field(misclosure: Misclosure, finding: Finding) -> Text {
   match misclosure {
     :zero => "0.00"
-    :faint | :uncertain => reported.text()
+    :faint | :uncertain => finding.text()
     :measured(gap) => {
       rounded = gap.length.to_fixed(2)
       if rounded == "0.00" { report.gap_digits(gap.length) } else { rounded }
@@ -76,15 +76,13 @@ fn misclosure_field(misclosure: Misclosure, reported: Finding) -> Text {
 }
 
 // Says whether the calls close, and then gives each of the report's warnings.
-fn remarks(misclosure: Misclosure, findings: [Finding]) -> List<Text> {
-  claim every clause in findings[3].clauses[1..] { result.has(clause) }
-  claim every check in findings[4..] { result.has("{check.heading}: {check.text()}") }
+fn remarks(misclosure: Misclosure, reported: Report) -> List<Text> {
+  claim every caveat in reported.area.caveats { result.has(caveat) }
+  claim every check in reported.curve_checks { result.has(check.line()) }
 
   var said: List<Text> = if misclosure is :zero { ["closes exactly"] } else { [] }
-
-  // After its figures, the area says whether it assumes a line, and whether it's unreliable.
-  said.extend(findings[3].clauses[1..])
-  for check in findings[4..] { said.push("{check.heading}: {check.text()}") }
+  said.extend(reported.area.caveats)
+  for check in reported.curve_checks { said.push(check.line()) }
   said
 }
 

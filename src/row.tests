@@ -4,7 +4,7 @@ import ./parcels { square }
 // Reads a row back as a spreadsheet would.
 fn cells_of(description: Deed) -> List<Text> {
   walked = traverse.walk(description)
-  row = line(description, walked, report.findings(description, walked))
+  row = line(description, walked, Report.of(description, walked))
   row.split('\t').map(cell => "{cell}")
 }
 
@@ -113,13 +113,13 @@ fn number(cell: Str) -> F64 { cell.to_float() else panic("not a bare number") }
 test "a row has the report's figures and warnings, and the model's gap" (seed: Int) {
   calls = each(parcels.irregular(seed), parcels.bent(seed, 1.0), parcels.winding(seed))
   description = Deed { calls }
-  findings = report.findings(description, traverse.walk(description))
+  reported = report.report_of(description)
   [_, count, _, perimeter, gap, land, remark] = cells_of(description) else panic("not seven fields")
 
-  expect findings[1].text().replace(",", "").starts_with("{perimeter} ft in {count} call")
-  expect findings[3].text().replace(",", "").contains("({land} acres)")
-  expect remark.contains("unreliable") == findings[3].is_warning
-  expect remark.count("Curve check") == findings.size - 4
+  expect reported.perimeter.text().replace(",", "").starts_with("{perimeter} ft in {count} call")
+  expect reported.area.figures.replace(",", "").contains("({land} acres)")
+  expect remark.contains("unreliable") == reported.area.finding().is_warning
+  expect remark.count("Curve check") == reported.curve_checks.size
 
   expected = model.survey(calls)
   if expected.gap.length() < expected.perimeter / 1e9 { return }  // This has no figures.
