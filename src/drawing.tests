@@ -170,8 +170,8 @@ fn leader_in(row: Str) -> List<Spot>? {
 
 // The letters P.O.B. are level, with their middle above the baseline. They have no line of their
 // own.
-pub fn written_beginning_tag(page: Str) -> Written {
-  [element] = elements(page, "beginning-tag") else panic("expected one tag")
+pub fn written_beginning_letters(page: Str) -> Written {
+  [element] = elements(page, "beginning-tag") else panic("expected one P.O.B.")
   rows = page.lines()
   at = rows.find_where(row => row == element) else panic("it's on the page")
   Written {
@@ -207,7 +207,7 @@ pub fn written_labels(description: Deed) -> List<Written> {
   }
 
   expect labels.size == description.calls.size
-  led = (labels + [written_beginning_tag(page)]).count(each => each.leader is not none)
+  led = (labels + [written_beginning_letters(page)]).count(each => each.leader is not none)
   expect elements(page, "leader").size == led
   labels
 }

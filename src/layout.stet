@@ -1,7 +1,7 @@
 // Chooses where each label goes. A label's place and size may give way to its neighbors, but its
 // angle never does, and it's never left out.
 import ./bearing { quarter_turn }
-import ./beginning_tag { BeginningTag }
+import ./beginning_letters { BeginningLetters }
 import ./deed { Call, Deed, Unit }
 import ./label { FontSize, Form, Label, LegibleSize, Position, Style }
 import ./occupancy { Block, MayCross, Occupancy }
@@ -40,11 +40,11 @@ fn offsets_by_distance() -> List<(F64, F64)> {
   offsets.sorted_by(((away, along)) => away.hypot(along))
 }
 
-pub fn place_beginning_tag(view: View) -> BeginningTag {
-  beginning_tag.place(view, inked_by_parcel(view))
+pub fn place_beginning_letters(view: View) -> BeginningLetters {
+  beginning_letters.place(view, inked_by_parcel(view))
 }
 
-pub fn place_labels(description: Deed, view: View, letters: BeginningTag) -> List<Label> {
+pub fn place_labels(description: Deed, view: View, letters: BeginningLetters) -> List<Label> {
   require view.corners.size == description.calls.size + 1
 
   // Each call has exactly one label, which is upright and runs along its line.

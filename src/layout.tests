@@ -3,7 +3,7 @@ import ./parcels
 
 fn labels_of(description: Deed) -> List<Label> {
   view = View.fit(traverse.walk(description), 0)
-  place_labels(description, view, place_beginning_tag(view))
+  place_labels(description, view, place_beginning_letters(view))
 }
 
 fn regular_polygon(sides: Int) -> Deed {

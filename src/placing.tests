@@ -258,7 +258,7 @@ test "few parcels with curves have a leader that crosses a label" {
 // leader joins the two. Corners within 2.5 pixels of that point count as the same one.
 fn expect_beginning_is_named(description: Deed) {
   page = drawing.drawn(description)
-  (letters, runs) = (drawing.written_beginning_tag(page), drawing.call_spots(page))
+  (letters, runs) = (drawing.written_beginning_letters(page), drawing.call_spots(page))
   beginning = runs[0][0]
   if letters.leader is some(leader) {
     expect leader.size == 2 and leader[0] == beginning
@@ -312,7 +312,7 @@ test "P.O.B. has a leader only where it needs one, and labels keep off both" (no
   description = Deed { ..deed.read(source), basis: Basis { north } }
   expect_beginning_is_named(description)
 
-  letters = drawing.written_beginning_tag(drawing.drawn(description))
+  letters = drawing.written_beginning_letters(drawing.drawn(description))
   expect (letters.leader is not none) == needs_leader
   for label in drawing.written_labels(description) {
     expect not overlap(label, letters) and not is_struck_by(letters, label.run)

@@ -27,63 +27,69 @@ fn view_of(description: Deed, walked: Traverse) -> View {
   View.fit(walked, description.basis?.north else 0)
 }
 
+// The names that begin with `claimed_` are only the claims'. They're worked out apart from the
+// code's, so that a slip in the code can't change both.
 fn compose(description: Deed, walked: Traverse, findings: [Finding]) -> Html {
-  spec fitted = view_of(description, walked)
-  spec corners = fitted.corners
-  spec end = corners[corners.size - 1]
+  spec claimed_view = view_of(description, walked)
+  spec claimed_corners = claimed_view.corners
+  spec claimed_end = claimed_corners[claimed_corners.size - 1]
 
   // The boundary has every corner as it was walked, and a gap is dashed and ringed.
-  claim svg.has(result, svg.line("boundary", fitted.outline()))
+  claim svg.has(result, svg.line("boundary", claimed_view.outline()))
   claim if walked.misclosure is not :zero {
-    svg.has(result, svg.line("gap", [end, corners[0]]))
-      and svg.has(result, svg.circle("gap-ring", end, 10.0))
+    svg.has(result, svg.line("gap", [claimed_end, claimed_corners[0]]))
+      and svg.has(result, svg.circle("gap-ring", claimed_end, 10.0))
   }
 
   // P.O.B. stands nearest the point of beginning, or has a leader to it.
-  spec letters = layout.place_beginning_tag(fitted)
-  claim letters.names_first_of(corners) and svg.has(result, letters.draw())
+  spec claimed_letters = layout.place_beginning_letters(claimed_view)
+  claim claimed_letters.names_first_of(claimed_corners) and svg.has(result, claimed_letters.draw())
 
   // The labels are written once each, in order. Each is turned to the deed's own basis, and tied to
   // the middle of its own line or arc.
-  spec placed = layout.place_labels(description, fitted, letters)
-  claim placed.size == description.calls.size
+  spec claimed_labels = layout.place_labels(description, claimed_view, claimed_letters)
+  claim claimed_labels.size == description.calls.size
   claim every i, call in description.calls {
-    placed[i].number == i + 1
-      and placed[i].is_for(call, walked.legs[i].bearing, description.basis?.north else 0)
+    claimed_labels[i].number == i + 1
+      and claimed_labels[i].is_for(call, walked.legs[i].bearing, description.basis?.north else 0)
   }
 
-  claim every i, each in placed {
+  claim every i, each in claimed_labels {
     each.position.is_tied_to(
       if walked.legs[i].bend is none {
-        corners[i].mix(corners[i + 1], 0.5)
+        claimed_corners[i].mix(claimed_corners[i + 1], 0.5)
       } else {
-        fitted.middle(i)
+        claimed_view.middle(i)
       }
     )
   }
 
-  claim svg.has(result, written(placed, description.unit))
+  claim svg.has(result, written(claimed_labels, description.unit))
 
   // No bearing or distance is a speck: each is in a label that can be read, or else in the table.
-  spec bottom = map_bottom_of(panel.draw(description, fitted, walked.misclosure, findings))
-  spec tabled = LineTable.new(placed, description.unit, bottom)
-  claim every each in placed { each.is_tag() or each.position.style.font_size >= 8.0 }
-  claim tabled.lists(placed) and svg.has(result, tabled.draw(description.unit))
+  spec claimed_map_bottom =
+    map_bottom_of(panel.draw(description, claimed_view, walked.misclosure, findings))
+  spec claimed_lines = LineTable.new(claimed_labels, description.unit, claimed_map_bottom)
+  claim every each in claimed_labels { each.is_tag() or each.position.style.font_size >= 8.0 }
+  claim claimed_lines.lists(claimed_labels)
+    and svg.has(result, claimed_lines.draw(description.unit))
 
   // Each curve has a tag, and its figures are in the curve table.
-  spec curved =
-    CurveTable.new(description.calls, walked.legs, description.unit, bottom + tabled.height)
-  claim every each in placed { each.call is :line(_) or each.is_tag() }
-  claim curved.lists(description.calls, description.unit) and svg.has(result, curved.draw())
+  spec claimed_curves_top = claimed_map_bottom + claimed_lines.height
+  spec claimed_curves =
+    CurveTable.new(description.calls, walked.legs, description.unit, claimed_curves_top)
+  claim every each in claimed_labels { each.call is :line(_) or each.is_tag() }
+  claim claimed_curves.lists(description.calls, description.unit)
+    and svg.has(result, claimed_curves.draw())
 
   view = view_of(description, walked)
-  tag = layout.place_beginning_tag(view)
-  labels = layout.place_labels(description, view, tag)
+  letters = layout.place_beginning_letters(view)
+  labels = layout.place_labels(description, view, letters)
   side_panel = panel.draw(description, view, walked.misclosure, findings)
 
   map_bottom = map_bottom_of(side_panel)
-  listed = LineTable.new(labels, description.unit, map_bottom)
-  curves_top = map_bottom + listed.height
+  lines = LineTable.new(labels, description.unit, map_bottom)
+  curves_top = map_bottom + lines.height
   curves = CurveTable.new(description.calls, walked.legs, description.unit, curves_top)
   height = curves_top + curves.height() + border
   marks = [
@@ -91,10 +97,10 @@ fn compose(description: Deed, walked: Traverse, findings: [Finding]) -> Html {
     frame(sheet.width, height, map_bottom),
     parcel(view),
     gap(view, walked.misclosure),
-    tag.draw(),
+    letters.draw(),
     written(labels, description.unit),
     side_panel.marks,
-    listed.draw(description.unit),
+    lines.draw(description.unit),
     curves.draw(),
   ]
   svg.document(description.heading(), sheet.width, height, marks)

@@ -292,8 +292,8 @@ test "the point of beginning is named, and an arrowhead shows the way from it" (
   (line, head) = (spots(page, "boundary"), spots(page, "direction"))
   expect way(head[0].mix(head[2], 0.5), head[1]).dot(way(line[0], line[1])) > 0.99
 
-  [tag] = elements(page, "beginning-tag") else panic("expected one tag")
-  at = vec2(x_of(tag), y_of(tag))
+  [letters] = elements(page, "beginning-tag") else panic("expected one P.O.B.")
+  at = vec2(x_of(letters), y_of(letters))
   expect (at - line[0]).length() < 45.0
 }
 

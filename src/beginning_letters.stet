@@ -13,10 +13,10 @@ const same_point = 2.48
 // The letters have to be this much nearer to the beginning, since fonts vary in their middles.
 const margin = 1.0
 
-pub data BeginningTag { block: Block, leader: (Spot, Spot)? }
+pub data BeginningLetters { block: Block, leader: (Spot, Spot)? }
 
 // Whether the letters have a leader from the first corner, or are nearer to it than to any other.
-pub spec fn BeginningTag.names_first_of(self, corners: [Spot]) -> Bool {
+pub spec fn BeginningLetters.names_first_of(self, corners: [Spot]) -> Bool {
   match @leader {
     some((from, to)) => identical(from, corners[0]) and identical(to, @block.nearest_to(corners[0]))
     none => every corner in corners {
@@ -28,7 +28,7 @@ pub spec fn BeginningTag.names_first_of(self, corners: [Spot]) -> Bool {
 
 // Finds room near the point of beginning, away from the parcel if it can, and with no leader if it
 // can.
-pub fn place(view: View, inked: Occupancy) -> BeginningTag {
+pub fn place(view: View, inked: Occupancy) -> BeginningLetters {
   claim result.names_first_of(view.corners)
 
   beginning = view.beginning()
@@ -43,8 +43,8 @@ pub fn place(view: View, inked: Occupancy) -> BeginningTag {
     else free.first_where(each => has_clear_leader(each, beginning, inked))
     else free.first()
     else candidates[0]
-  if is_nearest_beginning(block.center, view) { return BeginningTag { block, leader: none } }
-  BeginningTag { block, leader: (beginning, block.nearest_to(beginning)) }
+  if is_nearest_beginning(block.center, view) { return BeginningLetters { block, leader: none } }
+  BeginningLetters { block, leader: (beginning, block.nearest_to(beginning)) }
 }
 
 fn is_nearest_beginning(spot: Spot, view: View) -> Bool {
@@ -67,7 +67,8 @@ fn has_clear_leader(block: Block, beginning: Spot, inked: Occupancy) -> Bool {
   inked.has_room_for_line(start, tip, :nothing)
 }
 
-pub fn BeginningTag.draw(self) -> Html {
+// The class is "beginning-tag", but these letters aren't a tag, which is a call's short label.
+pub fn BeginningLetters.draw(self) -> Html {
   claim svg.has(result, svg.text("beginning-tag", @block.center + vec2(0.0, 4.5), "P.O.B."))
   claim if @leader is some((from, to)) { svg.has(result, svg.line("leader", [from, to])) }
 
