@@ -29,7 +29,8 @@ spec fn reads_toward(angle: Angle, seconds: Int) -> Bool {
   -3600 < (angle.units + 900_000) * 3600 - seconds * 10_000 < 3600
 }
 
-pub type FontSize = F64 where 0.0 < it <= 13.0
+pub const max_font_size = 13.0
+pub type FontSize = F64 where 0.0 < it <= max_font_size
 
 // Anything smaller is a speck on paper.
 pub const min_legible_size = 8.0

@@ -1,5 +1,6 @@
 import ./drawing { overlap, written_labels }
 import ./parcels
+import ./traverse
 
 fn labels_of(description: Deed) -> List<Label> {
   view = View.fit(traverse.walk(description), 0)
