@@ -1,32 +1,28 @@
-// How a table below the map shares the sheet's width between its rows, and how they're written.
-import markup
+// How a table below the map shares the sheet's width between its rows.
 import vectors { vec2 }
 import ./sheet { Spot }
-import ./svg
 
-pub const font_size = 12.0
 const row_height = 17.0
-const heading_height = 34.0
+const title_height = 34.0
 
-// The space at each side of the sheet, between two columns, and between the cells of a row.
-const margin = 34.0
+// The space at each side of the sheet, and between two columns.
+pub const margin = 34.0
 const column_gap = 30.0
-pub const cell_gap = 12.0
 
 // `head_rows` is 1 if each column has a row of headings, and otherwise 0.
 pub type Columns { top: F64, pitch: F64, count: Int, rows: Int, head_rows: Int }
 
 // Makes as many columns as the sheet's width holds.
-pub fn Columns.new(top: F64, rows: Int, row_width: F64, headed: Bool = false) -> Columns {
+pub fn Columns.new(top: F64, rows: Int, row_width: F64, headed: Bool) -> Columns {
   pitch = row_width + column_gap
   count = ((sheet.width - 2.0 * margin + column_gap) / pitch).floor().to_int()
     else panic("a column has a width")
   Columns { top, pitch, count, rows, head_rows: if headed { 1 } else { 0 } }
 }
 
-// This takes in the table's heading.
+// This takes in the table's title.
 pub fn Columns.height(self) -> F64 {
-  heading_height + F64(@head_rows + @rows.ceil_div(@count) + 1) * row_height
+  title_height + F64(@head_rows + @rows.ceil_div(@count) + 1) * row_height
 }
 
 // Returns the left end of a row's baseline.
@@ -41,7 +37,7 @@ pub fn Columns.heads(self) -> List<Spot> {
 }
 
 fn Columns.start_at(self, across: Int, down: Int) -> Spot {
-  vec2(margin + F64(across) * @pitch, @top + heading_height + F64(down + 1) * row_height)
+  vec2(margin + F64(across) * @pitch, @top + title_height + F64(down + 1) * row_height)
 }
 
 // Returns a row's column, and its place in that. Rows run down and then across. If they don't share
@@ -51,15 +47,4 @@ fn place_of(row: Int, rows: Int, columns: Int) -> (Int, Int) {
   in_long_columns = rows % columns * long
   if row < in_long_columns { return (row / long, row % long) }
   (rows % columns + (row - in_long_columns) / short, (row - in_long_columns) % short)
-}
-
-// A table's fonts aren't in the style sheet, so that a plat with no table has no trace of one.
-pub fn heading(top: F64, words: Str) -> Html {
-  "<text class='table-heading' x='{margin}' y='{svg.number(top + 28.0)}' font-size='15' font-weight='bold'>{words}</text>\n"
-}
-
-pub fn cell(x: F64, words: Str) -> Html {
-  claim svg.has(result, svg.escaped(words))
-
-  "<tspan x='{svg.number(x)}'>{words}</tspan>"
 }

@@ -1,6 +1,6 @@
 // These tests read the table back from the finished SVG.
 import ./deed { Deed }
-import ./drawing { Cell, drawn, elements, float, table_rows, y_of }
+import ./drawing { drawn, elements, float, table_rows, y_of }
 import ./model
 import ./parcels
 
@@ -24,7 +24,7 @@ test "a row has the deed's figures as they were given, and the rest in parenthes
   expect drawing.words_of(page, "table-heading") == "Curve table"
 }
 
-fn length_in(cell: Cell) -> F64 {
+fn length_in(cell: drawing.Cell) -> F64 {
   float(cell.words.trim_chars(ascii_set("() ft")).replace(",", ""))
 }
 

@@ -37,7 +37,7 @@ pub const min_legible_size = 8.0
 pub type LegibleSize = FontSize where it >= min_legible_size
 
 // A stacked label has its bearing above its distance, which suits a shorter line. A tag has only
-// the call's number, and leaves the rest to the line table.
+// the call's number, and leaves the rest to the line table or the curve table.
 pub type Form = one_row | stacked | tag
 
 pub data Style { font_size: FontSize, form: Form }

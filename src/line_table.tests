@@ -1,6 +1,6 @@
-import ./deed { Course }
 import ./drawing { elements, table_rows, y_of }
 import ./label { Form, Position, Style }
+import ./sheet
 
 fn labels_of(calls: [(Course, Form)]) -> List<Label> {
   List.filled_by(calls.size, i => Label {
@@ -22,7 +22,7 @@ test "each tag has a row, in order, and no other label does" (
   calls: List<(Course, Form)>,
   unit: Unit,
 ) {
-  marks = LineTable.new(labels_of(calls), unit, 0.0).draw(unit)
+  marks = new(labels_of(calls), unit, 0.0).draw()
   var expected = List<Text>()
   for i, (call, form) in calls {
     if form is :tag {
@@ -36,20 +36,20 @@ test "each tag has a row, in order, and no other label does" (
 }
 
 test "with no tags, the table takes no room" {
-  listed = LineTable.new(labels_of([(Course { bearing: 0, distance: 1 }, :stacked)]), :feet, 850.0)
-  expect listed.height == 0.0 and listed.draw(:feet).text() == ""
+  listed = new(labels_of([(Course { bearing: 0, distance: 1 }, :stacked)]), :feet, 850.0)
+  expect listed.height() == 0.0 and listed.draw().text() == ""
 }
 
 test "rows run down and then across, in every column that fits" {
-  marks = LineTable.new(tags_of(12, Course { bearing: 0, distance: 70 }), :feet, 0.0).draw(:feet)
+  marks = new(tags_of(12, Course { bearing: 0, distance: 70 }), :feet, 0.0).draw()
   columns = table_rows(marks.text()).chunks_by(row => row[0].start.x)
   expect columns.map(column => column.map(row => row[0].words).join(" "))
     == ["L1 L2 L3", "L4 L5 L6", "L7 L8", "L9 L10", "L11 L12"]
 }
 
 fn expect_laid_out(labels: [Label], unit: Unit) {
-  listed = LineTable.new(labels, unit, 900.0)
-  marks = listed.draw(unit)
+  listed = new(labels, unit, 900.0)
+  marks = listed.draw()
   rows = table_rows(marks.text())
   if rows.is_empty() { return }
   heading = y_of(elements(marks.text(), "table-heading")[0])
@@ -59,7 +59,7 @@ fn expect_laid_out(labels: [Label], unit: Unit) {
   var right = 14.0
   for i, row in rows {
     (start, size) = (row[0].start, row[0].font_size)
-    expect size >= 11.0 and heading + 1.2 * size <= start.y <= 900.0 + listed.height - size
+    expect size >= 11.0 and heading + 1.2 * size <= start.y <= 900.0 + listed.height() - size
     expect row[0].end() + 4.0 < row[1].start.x and row[1].end() + 4.0 < row[2].start.x
     if i > 0 and start.x == rows[i - 1][0].start.x {
       expect start.y >= rows[i - 1][0].start.y + 1.2 * size

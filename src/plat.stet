@@ -1,11 +1,11 @@
 // Draws the whole sheet.
 import markup
 import vectors { vec2 }
-import ./curve_table { CurveTable }
+import ./curve_table
 import ./deed { Deed, Unit }
 import ./label { Label }
 import ./layout
-import ./line_table { LineTable }
+import ./line_table
 import ./panel { Panel }
 import ./report { Finding }
 import ./segment { Segment }
@@ -69,17 +69,17 @@ fn compose(description: Deed, walked: Traverse, findings: [Finding]) -> Html {
   // No bearing or distance is a speck: each is in a label that can be read, or else in the table.
   spec claimed_map_bottom =
     map_bottom_of(panel.draw(description, claimed_view, walked.misclosure, findings))
-  spec claimed_lines = LineTable.new(claimed_labels, description.unit, claimed_map_bottom)
+  spec claimed_lines = line_table.new(claimed_labels, description.unit, claimed_map_bottom)
   claim every each in claimed_labels { each.is_tag() or each.position.style.font_size >= 8.0 }
-  claim claimed_lines.lists(claimed_labels)
-    and svg.has(result, claimed_lines.draw(description.unit))
+  claim line_table.are_rows_of(claimed_lines.rows, claimed_labels, description.unit)
+    and svg.has(result, claimed_lines.draw())
 
   // Each curve has a tag, and its figures are in the curve table.
-  spec claimed_curves_top = claimed_map_bottom + claimed_lines.height
+  spec claimed_curves_top = claimed_map_bottom + claimed_lines.height()
   spec claimed_curves =
-    CurveTable.new(description.calls, walked.legs, description.unit, claimed_curves_top)
+    curve_table.new(description.calls, walked.legs, description.unit, claimed_curves_top)
   claim every each in claimed_labels { each.call is :line(_) or each.is_tag() }
-  claim claimed_curves.lists(description.calls, description.unit)
+  claim curve_table.are_rows_of(claimed_curves.rows, description.calls, description.unit)
     and svg.has(result, claimed_curves.draw())
 
   view = view_of(description, walked)
@@ -88,9 +88,9 @@ fn compose(description: Deed, walked: Traverse, findings: [Finding]) -> Html {
   side_panel = panel.draw(description, view, walked.misclosure, findings)
 
   map_bottom = map_bottom_of(side_panel)
-  lines = LineTable.new(labels, description.unit, map_bottom)
-  curves_top = map_bottom + lines.height
-  curves = CurveTable.new(description.calls, walked.legs, description.unit, curves_top)
+  lines = line_table.new(labels, description.unit, map_bottom)
+  curves_top = map_bottom + lines.height()
+  curves = curve_table.new(description.calls, walked.legs, description.unit, curves_top)
   height = curves_top + curves.height() + border
   marks = [
     style,
@@ -100,7 +100,7 @@ fn compose(description: Deed, walked: Traverse, findings: [Finding]) -> Html {
     letters.draw(),
     written(labels, description.unit),
     side_panel.marks,
-    lines.draw(description.unit),
+    lines.draw(),
     curves.draw(),
   ]
   svg.document(description.heading(), sheet.width, height, marks)
