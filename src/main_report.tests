@@ -269,6 +269,17 @@ test "a curve that turns the wrong way crosses a call" with scenarios {
   expect_reported(source, stdout)
 }
 
+test "the README's first example gives its report" with scenarios {
+  stdout = """
+    Basis of bearings: magnetic north in 1887; N 07°15'00" W true is the deed's north
+    Perimeter: 2,147.20 ft in 9 calls
+    Misclosure: 0.37 ft (1 in 5,798); N 61°03'56" W back to the beginning
+    Area: 322,821.38 sq ft (7.4110 acres); assumes a straight line across the gap
+
+    """
+  expect_reported(parcels.mill_tract, stdout)
+}
+
 test "the README's curved example gives its report" with scenarios {
   stdout = """
     Basis of bearings: none stated

@@ -10,6 +10,8 @@ import ./deed { Call, Course, Distance, Length }
 pub const farm: Str = embed "../examples/farm.deed"
 pub const branch: Str = embed "../examples/branch.deed"
 
+// README.md's two examples.
+pub const mill_tract: Str = embed "../examples/mill-tract.deed"
 pub const elm_court: Str = embed "../examples/elm-court.deed"
 
 // A lot of 100 ft by 100 ft. It has no final line break, so a test can lengthen its last call.
