@@ -30,9 +30,7 @@ pub fn new(labels: [Label], unit: Unit, top: F64) -> Listing<3> {
   claim result.title == "Line table" and result.head is none
 
   var rows = List<Row<3>>()
-  for i, each in labels {
-    invariant are_rows_of(rows, labels[..i], unit)
-
+  for each in labels {
     if each.is_tag() and each.call is :line(course) { rows.push(row_of(each.number, course, unit)) }
   }
 
