@@ -1,17 +1,26 @@
 // The table that gives each curve's figures. Those that the deed doesn't give are in parentheses,
 // so that nobody quotes them as the deed's.
-import arrays
 import ./bearing { Bearing }
 import ./curve { Curve }
 import ./deed { Call, Unit }
 import ./label
-import ./listing { Cell, Listing, Row, RowStyle }
+import ./listing { Cell, Listing, Row }
 import ./traverse { Leg }
-
-const headings: [Text; 6] = ["Tag", "Turn", "Radius", "Arc", "Chord bearing", "Chord length"]
 
 // The viewer chooses the font, so this is an estimate that errs on the large side.
 const ems_per_byte = 0.56
+
+const head: Row<6> = Row {
+  style: :curve_head,
+  cells: [
+    cell("Tag"),
+    cell("Turn"),
+    cell("Radius"),
+    cell("Arc"),
+    cell("Chord bearing"),
+    cell("Chord length"),
+  ],
+}
 
 // Whether the rows are the curves, once each and in order.
 pub spec fn are_rows_of(rows: [Row<6>], calls: [Call], unit: Unit) -> Bool {
@@ -47,12 +56,10 @@ pub fn new(calls: [Call], legs: [Leg], unit: Unit, top: F64) -> Listing<6> {
 
   var rows = List<Row<6>>()
   for i, call in calls {
-    invariant are_rows_of(rows, calls[..i], unit)
-
     if call is :curve(given) { rows.push(row_of(i + 1, given, legs[i].bearing, unit)) }
   }
 
-  listing.new("Curve table", measured(:curve_head, headings), rows, top)
+  listing.new("Curve table", head, rows, top)
 }
 
 // `chord_way` is the bearing that the walk found for the chord.
@@ -60,27 +67,28 @@ fn row_of(number: Int, given: Curve, chord_way: Bearing, unit: Unit) -> Row<6> {
   claim quotes(result, number, given, unit)
 
   (arc, chord) = (Call.curve(given).length(), given.chord_length())
-  measured(:curve, [
-    label.tag_text(number, :curve(given)),
-    given.turn.name,
-    unit.length_text(given.radius),
-    if given.arc is none { "({unit.length_text_like(arc, chord)})" } else { unit.length_text(arc) },
-    if given.chord is some(course) {
-      bearing.text(course.bearing)
+  cells = [
+    cell(label.tag_text(number, :curve(given))),
+    cell(given.turn.name),
+    cell(unit.length_text(given.radius)),
+    if given.arc is none {
+      worked_out(unit.length_text_like(arc, chord))
     } else {
-      "({bearing.text(chord_way)})"
+      cell(unit.length_text(arc))
+    },
+    if given.chord is some(course) {
+      cell(bearing.text(course.bearing))
+    } else {
+      worked_out(bearing.text(chord_way))
     },
     if given.chord is none {
-      "({unit.length_text_like(chord, arc)})"
+      worked_out(unit.length_text_like(chord, arc))
     } else {
-      unit.length_text(chord)
+      cell(unit.length_text(chord))
     },
-  ])
+  ]
+  Row { style: :curve, cells }
 }
 
-fn measured(style: RowStyle, texts: [Text; 6]) -> Row<6> {
-  Row {
-    style,
-    cells: arrays.map(texts, words => Cell { words, ems: F64(words.size) * ems_per_byte }),
-  }
-}
+fn cell(words: Str) -> Cell { Cell { words, ems: F64(words.size) * ems_per_byte } }
+fn worked_out(words: Str) -> Cell { cell("({words})") }

@@ -75,6 +75,7 @@ test "rows run down and then across under their headings, apart and on the sheet
   expect rows.size == count and heads.size == in_columns.size
   expect heads.size == if call.size < 50 { min(count, 2) } else { 1 }
 
+  headings: [Text; 6] = ["Tag", "Turn", "Radius", "Arc", "Chord bearing", "Chord length"]
   var right = 14.0
   for i, column in in_columns {
     expect heads[i].map(cell => cell.words) == headings[..] and heads[i][0].start.x > right + 12.0
